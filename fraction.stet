@@ -1,0 +1,44 @@
+// Fractions as they're taught at school, with no limits and no reducing. Claims are written in
+// these terms, and none of it is ever run.
+
+pub spec data Fraction { top: Int, bottom: Int } where bottom > 0
+
+pub spec fn whole(n: Int) -> Fraction { Fraction { top: n, bottom: 1 } }
+
+// Is -1, 0 or 1, as a is less than, equal to or greater than b.
+pub spec fn order(a: Fraction, b: Fraction) -> Int {
+  opaque
+
+  claim -1 <= result <= 1
+
+  difference = a.top * b.bottom - b.top * a.bottom
+  if difference < 0 { -1 } else if difference == 0 { 0 } else { 1 }
+}
+
+pub spec fn Fraction.equals(self, other: Fraction) -> Bool { order(self, other) == 0 }
+
+pub spec fn Fraction.negated(self) -> Fraction { Fraction { top: -@top, bottom: @bottom } }
+
+pub spec fn Fraction.plus(self, other: Fraction) -> Fraction {
+  opaque
+
+  Fraction { top: @top * other.bottom + other.top * @bottom, bottom: @bottom * other.bottom }
+}
+
+pub spec fn Fraction.times(self, other: Fraction) -> Fraction {
+  opaque
+
+  Fraction { top: @top * other.top, bottom: @bottom * other.bottom }
+}
+
+// Is 0 for 0, which no claim relies on.
+pub spec fn Fraction.reciprocal(self) -> Fraction {
+  if @top > 0 { return Fraction { top: @bottom, bottom: @top } }
+  if @top < 0 { Fraction { top: -@bottom, bottom: -@top } } else { self }
+}
+
+pub proof fn cancels(reduced: Fraction, factor: Int, unreduced: Fraction) {
+  require unreduced.top == reduced.top * factor, unreduced.bottom == reduced.bottom * factor
+
+  claim reduced.equals(unreduced)
+}

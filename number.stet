@@ -1,0 +1,129 @@
+// Exact fractions of any size. With floats, 0.1 + 0.2 would be over a limit of 0.3.
+
+import big { Integer }
+import ./fraction { Fraction, cancels, order, whole }
+
+// Always in lowest terms, so that == compares values.
+pub type Number { numerator: Integer, denominator: Integer }
+  claim @denominator.value() > 0
+
+pub Number is Equal
+
+pub spec fn Number.value(self) -> Fraction {
+  Fraction { top: @numerator.value(), bottom: @denominator.value() }
+}
+
+pub fn Number.of(n: Int) -> Number {
+  claim result.value() == whole(n)
+
+  Number { numerator: Integer.from_int(n), denominator: Integer.from_int(1) }
+}
+
+// Returns none if the denominator is 0.
+pub fn Number.fraction(numerator: Int, denominator: Int) -> Number? {
+  Number.of(numerator).divided_by(Number.of(denominator))
+}
+
+// Returns -1, 0 or 1, as this number is negative, zero or positive.
+pub fn Number.sign(self) -> Int {
+  claim result == @value().top.sign()
+
+  @numerator.sign()
+}
+
+// Returns -1, 0 or 1, as this number is less than, equal to or greater than the other.
+pub fn Number.compare(self, other: Number) -> Int {
+  claim result == order(@value(), other.value())
+
+  if @denominator == other.denominator { return @numerator.compare(other.numerator) }
+  @numerator.mul(other.denominator).compare(other.numerator.mul(@denominator))
+}
+
+pub fn Number.negated(self) -> Number {
+  claim result.value() == @value().negated()
+
+  Number { numerator: @numerator.neg(), denominator: @denominator }
+}
+
+// Common factors are removed before multiplying (Knuth, 4.5.1). A long total of ratios has a huge
+// denominator, and reducing the finished sum instead would take the gcd of two huge numbers.
+pub fn Number.plus(self, other: Number) -> Number {
+  claim result.value().equals(@value().plus(other.value()))
+
+  shared = common_factor(@denominator, other.denominator)
+  own_rest = without_factor(@denominator, shared)
+  other_rest = without_factor(other.denominator, shared)
+  sum = @numerator.mul(other_rest).add(other.numerator.mul(own_rest))
+  excess = common_factor(sum, shared)
+  numerator = without_factor(sum, excess)
+  other_part = without_factor(other.denominator, excess)
+  denominator = own_rest.mul(other_part)
+  proof {
+    unreduced = @value().plus(other.value())
+    factor = shared.value() * excess.value()
+    unfold @value().plus(other.value())
+    prove unreduced.top == sum.value() * shared.value()
+    prove unreduced.top == numerator.value() * factor
+    prove unreduced.bottom == denominator.value() * factor
+    cancels(Fraction { top: numerator.value(), bottom: denominator.value() }, factor, unreduced)
+  }
+
+  Number { numerator, denominator }
+}
+
+pub fn Number.times(self, other: Number) -> Number {
+  claim result.value().equals(@value().times(other.value()))
+
+  first = common_factor(@numerator, other.denominator)
+  second = common_factor(other.numerator, @denominator)
+  numerator = without_factor(@numerator, first).mul(without_factor(other.numerator, second))
+  denominator = without_factor(@denominator, second).mul(without_factor(other.denominator, first))
+  proof {
+    unreduced = @value().times(other.value())
+    factor = first.value() * second.value()
+    unfold @value().times(other.value())
+    prove unreduced.top == numerator.value() * factor
+    prove unreduced.bottom == denominator.value() * factor
+    cancels(Fraction { top: numerator.value(), bottom: denominator.value() }, factor, unreduced)
+  }
+
+  Number { numerator, denominator }
+}
+
+// Returns 1 divided by this number, or none if it's 0.
+pub fn Number.reciprocal(self) -> Number? {
+  claim (result is none) == (@value().top == 0)
+  claim if result is some(inverse) { inverse.value() == @value().reciprocal() }
+
+  if @numerator.is_zero() { return none }
+  numerator = if @numerator.negative { @denominator.neg() } else { @denominator }
+  Number { numerator, denominator: @numerator.abs() }
+}
+
+// Returns none if the divisor is 0.
+pub fn Number.divided_by(self, divisor: Number) -> Number? {
+  claim (result is none) == (divisor.value().top == 0)
+  claim if result is some(quotient) {
+    quotient.value().equals(@value().times(divisor.value().reciprocal()))
+  }
+
+  @times(try divisor.reciprocal())
+}
+
+// Returns the nearest float, or none if the number is too large for one.
+pub fn Number.to_float(self) -> F64? { @numerator.divide_to_float(@denominator) }
+
+fn common_factor(a: Integer, b: Integer) -> Integer {
+  claim result.value() >= 0
+
+  a.magnitude.gcd(b.magnitude).to_integer()
+}
+
+// The library's gcd isn't proved, so this checks that the factor really is one.
+fn without_factor(n: Integer, factor: Integer) -> Integer {
+  claim factor.value() != 0 and result.value() * factor.value() == n.value()
+
+  division = n.div_rem_truncated(factor) else panic("a denominator's factor is never 0")
+  if not division.remainder.is_zero() { panic("a common factor leaves no remainder") }
+  division.quotient
+}
