@@ -42,3 +42,16 @@ pub proof fn cancels(reduced: Fraction, factor: Int, unreduced: Fraction) {
 
   claim reduced.equals(unreduced)
 }
+
+// The order is transitive, and strict if either step is.
+pub proof fn chain(a: Fraction, b: Fraction, c: Fraction) {
+  claim if order(a, b) <= 0 and order(b, c) <= 0 { order(a, c) == min(order(a, b), order(b, c)) }
+  claim if order(a, b) >= 0 and order(b, c) >= 0 { order(a, c) == max(order(a, b), order(b, c)) }
+
+  unfold order(a, b)
+  unfold order(b, c)
+  unfold order(a, c)
+  prove (a.top * c.bottom - c.top * a.bottom) * b.bottom
+    == (a.top * b.bottom - b.top * a.bottom) * c.bottom
+      + (b.top * c.bottom - c.top * b.bottom) * a.bottom
+}

@@ -1,7 +1,10 @@
 // Exact fractions of any size. With floats, 0.1 + 0.2 would be over a limit of 0.3.
 
+part number_text
+
 import big { Integer }
-import ./fraction { Fraction, cancels, order, whole }
+import decimal
+import ./fraction { Fraction, cancels, chain, order, whole }
 
 // Always in lowest terms, so that == compares values.
 pub type Number { numerator: Integer, denominator: Integer }

@@ -6,6 +6,10 @@ pub module
 import ./number
 import ./fraction
 
+pub type Digits = number.Digits
+
+pub type NumberError = number.NumberError
+
 pub type Fraction = fraction.Fraction
 
 pub type Number = number.Number
