@@ -55,3 +55,35 @@ pub proof fn chain(a: Fraction, b: Fraction, c: Fraction) {
     == (a.top * b.bottom - b.top * a.bottom) * c.bottom
       + (b.top * c.bottom - c.top * b.bottom) * a.bottom
 }
+
+pub proof fn order_flips(a: Fraction, b: Fraction) {
+  about order(a, b)
+  claim order(a, b) == -order(b, a)
+
+  unfold order(a, b)
+  unfold order(b, a)
+}
+
+pub spec fn midpoint(a: Fraction, b: Fraction) -> Fraction {
+  opaque
+
+  claim order(result, a) == order(b, a) and order(result, b) == order(a, b)
+
+  Fraction { top: a.top * b.bottom + b.top * a.bottom, bottom: 2 * a.bottom * b.bottom }
+}
+
+pub spec fn less_than(a: Fraction) -> Fraction {
+  opaque
+
+  claim order(result, a) < 0
+
+  Fraction { top: a.top - 1, bottom: a.bottom }
+}
+
+pub spec fn more_than(a: Fraction) -> Fraction {
+  opaque
+
+  claim order(result, a) > 0
+
+  Fraction { top: a.top + 1, bottom: a.bottom }
+}

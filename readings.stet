@@ -3,13 +3,17 @@
 
 pub module
 
-import ./number
+import ./bounds
 import ./fraction
-
-pub type Digits = number.Digits
-
-pub type NumberError = number.NumberError
-
-pub type Fraction = fraction.Fraction
+import ./number
 
 pub type Number = number.Number
+pub type NumberError = number.NumberError
+pub type Digits = number.Digits
+
+pub type Bounds = bounds.Bounds
+pub type Edge = bounds.Edge
+pub type Verdict = bounds.Verdict
+
+// Only claims use this.
+pub type Fraction = fraction.Fraction

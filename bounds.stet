@@ -1,0 +1,131 @@
+// The values that something could have: a range whose ends are each open, closed or missing.
+
+part proofs/bounds
+
+import ./fraction { Fraction, order }
+import ./number { Number }
+
+// One end of a range. A closed end is itself a possible value.
+pub data Edge { at: Number, is_closed: Bool }
+
+// An end that's none means that there's no bound on that side.
+pub type Bounds { pub readonly low: Edge?, pub readonly high: Edge? }
+  claim leaves_room(@low, @high)
+
+pub Bounds is Equal
+
+// Returns none if no value lies between the ends.
+pub fn Bounds.between(low: Edge?, high: Edge?) -> Bounds? {
+  claim (result is not none) == leaves_room(low, high)
+  claim if result is some(bounds) { bounds.low == low and bounds.high == high }
+
+  if low is some(start) and high is some(end) {
+    gap = end.at.compare(start.at)
+    if gap < 0 or (gap == 0 and not (start.is_closed and end.is_closed)) { return none }
+  }
+
+  Bounds { low, high }
+}
+
+pub fn Bounds.exactly(value: Number) -> Bounds {
+  claim every x: Fraction { result.holds(x) == x.equals(value.value()) }
+
+  Bounds { low: Edge { at: value, is_closed: true }, high: Edge { at: value, is_closed: true } }
+}
+
+// Returns the value, if only one is possible.
+pub fn Bounds.exact(self) -> Number? {
+  low = try @low
+  high = try @high
+  if high.at.compare(low.at) == 0 { low.at } else { none }
+}
+
+pub fn Bounds.contains(self, value: Number) -> Bool {
+  claim result == @holds(value.value())
+
+  if @low is some(low) and value.compare(low.at) < Int(not low.is_closed) { return false }
+  if @high is some(high) and value.compare(high.at) > -Int(not high.is_closed) { return false }
+  true
+}
+
+// How the values that a result could have compare with a limit.
+pub table Verdict | may_be_under: Bool | may_be_at: Bool | may_be_over: Bool | words: Str {
+  under           | true               | false           | false             | "under"
+  at_or_under     | true               | true            | false             | "at or under"
+  at              | false              | true            | false             | "at"
+  at_or_over      | false              | true            | true              | "at or over"
+  over            | false              | false           | true              | "over"
+  undecided       | true               | true            | true              | "undecided"
+}
+
+pub Verdict is Shown {
+  fn text(self) -> Text { @words }
+}
+
+pub fn Bounds.verdict(self, limit: Number) -> Verdict {
+  claim every x: Fraction {
+    if @holds(x) { result.allows(order(x, limit.value())) }
+  } by {
+    if @low is some(low) { fraction.chain(x, low.at.value(), limit.value()) }
+    if @high is some(high) { fraction.chain(x, high.at.value(), limit.value()) }
+  }
+
+  claim if result.may_be_at { @holds(limit.value()) }
+  claim if result.may_be_under {
+    any x: Fraction { @holds(x) and order(x, limit.value()) < 0 }
+  } by {
+    reaches_under(self, limit.value())
+  }
+
+  claim if result.may_be_over {
+    any x: Fraction { @holds(x) and order(x, limit.value()) > 0 }
+  } by {
+    reaches_over(self, limit.value())
+  }
+
+  may_be_under = if @low is some(low) { limit.compare(low.at) > 0 } else { true }
+  may_be_over = if @high is some(high) { limit.compare(high.at) < 0 } else { true }
+  verdict_for(may_be_under, @contains(limit), may_be_over)
+}
+
+table verdict_for(may_be_under: Bool, may_be_at: Bool, may_be_over: Bool) -> Verdict {
+  true  | _     | true  => :undecided
+  true  | false | false => :under
+  true  | true  | false => :at_or_under
+  false | _     | false => :at
+  false | true  | true  => :at_or_over
+  false | false | true  => :over
+}
+
+// The claims above are written in terms of these definitions, which are never compiled.
+
+pub spec fn Bounds.holds(self, x: Fraction) -> Bool { meets_low(x, @low) and meets_high(x, @high) }
+
+pub spec fn meets_low(x: Fraction, low: Edge?) -> Bool {
+  edge = low else return true
+  if edge.is_closed { order(x, edge.at.value()) >= 0 } else { order(x, edge.at.value()) > 0 }
+}
+
+pub spec fn meets_high(x: Fraction, high: Edge?) -> Bool {
+  edge = high else return true
+  if edge.is_closed { order(x, edge.at.value()) <= 0 } else { order(x, edge.at.value()) < 0 }
+}
+
+pub spec fn leaves_room(low: Edge?, high: Edge?) -> Bool {
+  start = low else return true
+  end = high else return true
+  gap = order(end.at.value(), start.at.value())
+  gap > 0 or (gap == 0 and start.is_closed and end.is_closed)
+}
+
+// Whether the verdict is true of a value that compares like this with the limit.
+pub spec fn Verdict.allows(self, comparison: Int) -> Bool {
+  match self {
+    :under => comparison < 0
+    :at_or_under => comparison <= 0
+    :at => comparison == 0
+    :at_or_over => comparison >= 0
+    :over => comparison > 0
+    :undecided => true
+  }
+}

@@ -1,0 +1,53 @@
+part of bounds
+
+// Some value that the bounds hold.
+pub spec fn Bounds.member(self) -> Fraction {
+  opaque
+
+  claim @holds(result)
+
+  match (@low, @high) {
+    (some(low), some(high)) => fraction.midpoint(low.at.value(), high.at.value())
+    (some(low), none) => fraction.more_than(low.at.value())
+    (none, some(high)) => fraction.less_than(high.at.value())
+    (none, none) => fraction.whole(0)
+  }
+}
+
+proof fn reaches_under(bounds: Bounds, limit: Fraction) {
+  require if bounds.low is some(low) { order(limit, low.at.value()) > 0 }
+
+  claim any x: Fraction { bounds.holds(x) and order(x, limit) < 0 }
+
+  member = bounds.member()
+  if order(member, limit) >= 0 {
+    x = if bounds.low is some(low) {
+      fraction.midpoint(low.at.value(), limit)
+    } else {
+      fraction.less_than(limit)
+    }
+
+    fraction.chain(x, limit, member)
+    if bounds.high is some(high) { fraction.chain(x, member, high.at.value()) }
+    prove bounds.holds(x) and order(x, limit) < 0
+  }
+}
+
+proof fn reaches_over(bounds: Bounds, limit: Fraction) {
+  require if bounds.high is some(high) { order(limit, high.at.value()) < 0 }
+
+  claim any x: Fraction { bounds.holds(x) and order(x, limit) > 0 }
+
+  member = bounds.member()
+  if order(member, limit) <= 0 {
+    x = if bounds.high is some(high) {
+      fraction.midpoint(limit, high.at.value())
+    } else {
+      fraction.more_than(limit)
+    }
+
+    fraction.chain(x, limit, member)
+    if bounds.low is some(low) { fraction.chain(x, member, low.at.value()) }
+    prove bounds.holds(x) and order(x, limit) > 0
+  }
+}
