@@ -6,10 +6,16 @@ pub module
 import ./bounds
 import ./fraction
 import ./number
+import ./reading
 
 pub type Number = number.Number
 pub type NumberError = number.NumberError
 pub type Digits = number.Digits
+
+pub type Reading = reading.Reading
+pub type Instrument = reading.Instrument
+pub type Scale = reading.Scale
+pub type ReadingError = reading.ReadingError
 
 pub type Bounds = bounds.Bounds
 pub type Edge = bounds.Edge
