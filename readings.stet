@@ -3,10 +3,15 @@
 
 pub module
 
+import ./amount
 import ./bounds
 import ./fraction
 import ./number
 import ./reading
+
+pub type Amount = amount.Amount
+pub type Counts = amount.Counts
+pub type Count = amount.Count
 
 pub type Number = number.Number
 pub type NumberError = number.NumberError
@@ -23,3 +28,8 @@ pub type Verdict = bounds.Verdict
 
 // Only claims use this.
 pub type Fraction = fraction.Fraction
+
+// Reads a reading such as "1.25", "<0.5", "more than 2,000" or "ND".
+pub fn parse(text: Str, instrument: Instrument = Instrument {}) -> Amount fails ReadingError {
+  Amount.of(Reading.parse(text, instrument), instrument.scale)
+}

@@ -1,0 +1,92 @@
+// A reading, or a result that was computed from readings.
+
+import ./bounds { Bounds, Edge, Verdict }
+import ./fraction { Fraction, order, whole }
+import ./number { Number }
+import ./reading { Reading, ReadingError, Scale }
+
+pub type Count = Int where it >= 0
+
+// How many readings of each kind went into an amount.
+pub data Counts { measured: Count = 0, too_low: Count = 0, too_high: Count = 0 }
+
+pub type Amount {
+  pub readonly bounds: Bounds,    // every value that the amount could have
+  pub readonly measured: Number,  // the portion that was actually measured
+  pub readonly counts: Counts,
+}
+
+pub Amount is Equal
+
+// Fails if the reading goes below 0 on a scale that doesn't.
+pub fn Amount.of(reading: Reading, scale: Scale = :non_negative) -> Amount fails ReadingError {
+  claim fails == (scale is :non_negative and goes_below_zero(reading))
+  claim if succeeds {
+    every x: Fraction { result.bounds.holds(x) == could_be(reading, scale, x) }
+  }
+
+  claim if succeeds {
+    match reading {
+      :measured(value) => result.measured == value and result.counts == Counts { measured: 1 }
+      :less_than(_) | :at_most(_) => result.measured.value() == whole(0)
+        and result.counts == Counts { too_low: 1 }
+      :more_than(_) | :at_least(_) => result.measured.value() == whole(0)
+        and result.counts == Counts { too_high: 1 }
+    }
+  }
+
+  if scale is :non_negative and goes_below_zero(reading) { fail :negative }
+  match reading {
+    :measured(value) => Amount {
+      bounds: Bounds.exactly(value),
+      measured: value,
+      counts: Counts { measured: 1 },
+    }
+    :less_than(limit) => too_low(Edge { at: limit, is_closed: false }, scale)
+    :at_most(limit) => too_low(Edge { at: limit, is_closed: true }, scale)
+    :more_than(limit) => too_high(Edge { at: limit, is_closed: false })
+    :at_least(limit) => too_high(Edge { at: limit, is_closed: true })
+  }
+}
+
+fn goes_below_zero(reading: Reading) -> Bool {
+  match reading {
+    :less_than(limit) => limit.sign() <= 0
+    :measured(value) | :at_most(value) | :more_than(value) | :at_least(value) => value.sign() < 0
+  }
+}
+
+fn too_low(limit: Edge, scale: Scale) -> Amount {
+  floor: Edge? = match scale {
+    :non_negative => Edge { at: Number.of(0), is_closed: true }
+    :signed => none
+  }
+
+  bounds = Bounds.between(floor, limit) else panic("a limit under the floor was refused")
+  Amount { bounds, measured: Number.of(0), counts: Counts { too_low: 1 } }
+}
+
+fn too_high(limit: Edge) -> Amount {
+  bounds = Bounds.between(limit, none) else panic("one end always leaves room")
+  Amount { bounds, measured: Number.of(0), counts: Counts { too_high: 1 } }
+}
+
+// Compares every value that the amount could have with a limit.
+pub fn Amount.verdict(self, limit: Number) -> Verdict {
+  claim every x: Fraction {
+    if @bounds.holds(x) { result.allows(order(x, limit.value())) }
+  }
+
+  @bounds.verdict(limit)
+}
+
+// Whether an instrument could give this reading when the true value is x.
+pub spec fn could_be(reading: Reading, scale: Scale, x: Fraction) -> Bool {
+  (scale is :signed or order(x, whole(0)) >= 0) and match reading {
+    :measured(value) => order(x, value.value()) == 0
+    :less_than(limit) => order(x, limit.value()) < 0
+    :at_most(limit) => order(x, limit.value()) <= 0
+    :more_than(limit) => order(x, limit.value()) > 0
+    :at_least(limit) => order(x, limit.value()) >= 0
+  }
+}
