@@ -10,6 +10,14 @@ pub type Count = Int where it >= 0
 // How many readings of each kind went into an amount.
 pub data Counts { measured: Count = 0, too_low: Count = 0, too_high: Count = 0 }
 
+fn Counts.plus(self, other: Counts) -> Counts {
+  Counts {
+    measured: @measured + other.measured,
+    too_low: @too_low + other.too_low,
+    too_high: @too_high + other.too_high,
+  }
+}
+
 pub type Amount {
   pub readonly bounds: Bounds,    // every value that the amount could have
   pub readonly measured: Number,  // the portion that was actually measured
@@ -69,6 +77,48 @@ fn too_low(limit: Edge, scale: Scale) -> Amount {
 fn too_high(limit: Edge) -> Amount {
   bounds = Bounds.between(limit, none) else panic("one end always leaves room")
   Amount { bounds, measured: Number.of(0), counts: Counts { too_high: 1 } }
+}
+
+// The total of no readings, to start a running total from.
+pub fn Amount.zero() -> Amount {
+  claim result.bounds.holds(whole(0)) and result.measured.value() == whole(0)
+  claim result.counts == Counts {}
+
+  Amount { bounds: Bounds.exactly(Number.of(0)), measured: Number.of(0), counts: Counts {} }
+}
+
+// The portion that wasn't measured. Adding the measured portion to it gives the bounds.
+pub fn Amount.unknown(self) -> Bounds { @bounds.plus(Bounds.exactly(@measured.negated())) }
+
+// Scales the amount, as for a dilution, a weight or a change of units. The factor may be negative.
+pub fn Amount.times(self, factor: Number) -> Amount {
+  claim every x: Fraction {
+    if @bounds.holds(x) { result.bounds.holds(x.times(factor.value())) }
+  }
+
+  claim result.measured.value().equals(@measured.value().times(factor.value()))
+  claim result.counts == @counts
+
+  Amount { bounds: @bounds.times(factor), measured: @measured.times(factor), counts: @counts }
+}
+
+pub fn Amount.plus(self, other: Amount) -> Amount {
+  claim every x: Fraction {
+    every y: Fraction {
+      if @bounds.holds(x) and other.bounds.holds(y) { result.bounds.holds(x.plus(y)) }
+    }
+  }
+
+  claim result.measured.value().equals(@measured.value().plus(other.measured.value()))
+  claim result.counts.measured == @counts.measured + other.counts.measured
+  claim result.counts.too_low == @counts.too_low + other.counts.too_low
+  claim result.counts.too_high == @counts.too_high + other.counts.too_high
+
+  Amount {
+    bounds: @bounds.plus(other.bounds),
+    measured: @measured.plus(other.measured),
+    counts: @counts.plus(other.counts),
+  }
 }
 
 // Compares every value that the amount could have with a limit.

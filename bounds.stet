@@ -48,6 +48,76 @@ pub fn Bounds.contains(self, value: Number) -> Bool {
   true
 }
 
+pub fn Bounds.plus(self, other: Bounds) -> Bounds {
+  claim every x: Fraction {
+    every y: Fraction {
+      if @holds(x) and other.holds(y) { result.holds(x.plus(y)) }
+    }
+  }
+
+  low = edge_sum(@low, other.low)
+  high = edge_sum(@high, other.high)
+  proof member_leaves_room(@member().plus(other.member()), low, high)
+  Bounds { low, high }
+}
+
+// A sum only reaches its end if both terms reach theirs.
+fn edge_sum(first: Edge?, second: Edge?) -> Edge? {
+  claim every x: Fraction {
+    every y: Fraction {
+      (if meets_low(x, first) and meets_low(y, second) { meets_low(x.plus(y), result) })
+        and (if meets_high(x, first) and meets_high(y, second) { meets_high(x.plus(y), result) })
+    }
+  } by {
+    if first is some(a) and second is some(b) and result is some(sum) {
+      fraction.sums_keep_order(x, y, a.at.value(), b.at.value())
+      fraction.compare_alike(x.plus(y), sum.at.value(), a.at.value().plus(b.at.value()))
+    }
+  }
+
+  a = try first
+  b = try second
+  Edge { at: a.at.plus(b.at), is_closed: a.is_closed and b.is_closed }
+}
+
+pub fn Bounds.times(self, factor: Number) -> Bounds {
+  claim every x: Fraction {
+    if @holds(x) { result.holds(x.times(factor.value())) }
+  }
+
+  if factor.sign() == 0 { return Bounds.exactly(factor) }
+  from_low = edge_times(@low, factor)
+  from_high = edge_times(@high, factor)
+  (low, high) = if factor.sign() > 0 { (from_low, from_high) } else { (from_high, from_low) }
+  proof member_leaves_room(@member().times(factor.value()), low, high)
+  Bounds { low, high }
+}
+
+fn edge_times(edge: Edge?, factor: Number) -> Edge? {
+  claim every x: Fraction {
+    product = x.times(factor.value())
+    if factor.value().top > 0 {
+      meets_low(product, result) == meets_low(x, edge)
+        and meets_high(product, result) == meets_high(x, edge)
+    } else if factor.value().top < 0 {
+      meets_high(product, result) == meets_low(x, edge)
+        and meets_low(product, result) == meets_high(x, edge)
+    }
+  } by {
+    if edge is some(before) and result is some(after) {
+      fraction.products_follow_sign(x, before.at.value(), factor.value())
+      fraction.compare_alike(
+        x.times(factor.value()),
+        after.at.value(),
+        before.at.value().times(factor.value()),
+      )
+    }
+  }
+
+  Edge { at, is_closed } = try edge
+  Edge { at: at.times(factor), is_closed }
+}
+
 // How the values that a result could have compare with a limit.
 pub table Verdict | may_be_under: Bool | may_be_at: Bool | may_be_over: Bool | words: Str {
   under           | true               | false           | false             | "under"

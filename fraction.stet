@@ -87,3 +87,54 @@ pub spec fn more_than(a: Fraction) -> Fraction {
 
   Fraction { top: a.top + 1, bottom: a.bottom }
 }
+
+// Adding keeps the order, which is strict if it's strict for either term.
+pub proof fn sums_keep_order(x: Fraction, y: Fraction, a: Fraction, b: Fraction) {
+  claim if order(x, a) <= 0 and order(y, b) <= 0 {
+    order(x.plus(y), a.plus(b)) == min(order(x, a), order(y, b))
+  }
+
+  claim if order(x, a) >= 0 and order(y, b) >= 0 {
+    order(x.plus(y), a.plus(b)) == max(order(x, a), order(y, b))
+  }
+
+  left = x.plus(y)
+  right = a.plus(b)
+  first = (x.top * a.bottom - a.top * x.bottom) * (y.bottom * b.bottom)
+  second = (y.top * b.bottom - b.top * y.bottom) * (x.bottom * a.bottom)
+  prove left.top * right.bottom - right.top * left.bottom == first + second by {
+    unfold x.plus(y)
+    unfold a.plus(b)
+  }
+
+  prove first.sign() == order(x, a) by { unfold order(x, a) }
+  prove second.sign() == order(y, b) by { unfold order(y, b) }
+  prove order(left, right) == (first + second).sign() by { unfold order(left, right) }
+}
+
+// Multiplying keeps the order, reverses it or collapses it, by the factor's sign.
+pub proof fn products_follow_sign(x: Fraction, a: Fraction, factor: Fraction) {
+  claim order(x.times(factor), a.times(factor))
+    == if factor.top > 0 { order(x, a) } else if factor.top < 0 { -order(x, a) } else { 0 }
+
+  left = x.times(factor)
+  right = a.times(factor)
+  gap = x.top * a.bottom - a.top * x.bottom
+  stretch = factor.top * factor.bottom
+  prove left.top * right.bottom - right.top * left.bottom == gap * stretch by {
+    unfold x.times(factor)
+    unfold a.times(factor)
+  }
+
+  prove gap.sign() == order(x, a) by { unfold order(x, a) }
+  prove stretch.sign() == factor.top.sign()
+  prove order(left, right) == (gap * stretch).sign() by { unfold order(left, right) }
+}
+
+// Equal fractions compare alike with any other.
+pub proof fn compare_alike(x: Fraction, a: Fraction, b: Fraction) {
+  require a.equals(b)
+  claim order(x, a) == order(x, b)
+
+  chain(x, a, b)
+}

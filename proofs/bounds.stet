@@ -51,3 +51,12 @@ proof fn reaches_over(bounds: Bounds, limit: Fraction) {
     prove bounds.holds(x) and order(x, limit) > 0
   }
 }
+
+proof fn member_leaves_room(x: Fraction, low: Edge?, high: Edge?) {
+  require meets_low(x, low), meets_high(x, high)
+  claim leaves_room(low, high)
+
+  if low is some(start) and high is some(end) {
+    fraction.chain(end.at.value(), x, start.at.value())
+  }
+}

@@ -1,0 +1,12 @@
+import readings { Amount, Bounds, Instrument, Number }
+
+pub fn number(text: Str) -> Number { Number.parse(text) }
+
+pub fn signed(text: Str) -> Amount { readings.parse(text, Instrument { scale: :signed }) }
+
+// Writes bounds as in "[0, 0.5)" or "(2,000, ..)".
+pub fn interval(bounds: Bounds) -> Text {
+  low = bounds.low.map(edge => "{if edge.is_closed { "[" } else { "(" }}{edge.at}") else "(.."
+  high = bounds.high.map(edge => "{edge.at}{if edge.is_closed { "]" } else { ")" }}") else "..)"
+  "{low}, {high}"
+}
