@@ -138,3 +138,27 @@ pub proof fn compare_alike(x: Fraction, a: Fraction, b: Fraction) {
 
   chain(x, a, b)
 }
+
+pub proof fn equal_sums(sum: Fraction, x: Fraction, y: Fraction, a: Fraction, b: Fraction) {
+  require sum.equals(x.plus(y)), x.equals(a), y.equals(b)
+  claim sum.equals(a.plus(b))
+
+  sums_keep_order(x, y, a, b)
+  chain(sum, x.plus(y), a.plus(b))
+}
+
+pub proof fn equal_products(product: Fraction, x: Fraction, y: Fraction, a: Fraction, b: Fraction) {
+  require product.equals(x.times(y)), x.equals(a), y.equals(b)
+  claim product.equals(a.times(b))
+
+  products_follow_sign(x, a, y)
+  products_follow_sign(y, b, a)
+  prove a.times(y) == y.times(a) and a.times(b) == b.times(a)
+  chain(x.times(y), a.times(y), a.times(b))
+  chain(product, x.times(y), a.times(b))
+}
+
+pub proof fn equal_reciprocals(a: Fraction, b: Fraction) {
+  require a.equals(b)
+  claim a.top.sign() == b.top.sign() and a.reciprocal().equals(b.reciprocal())
+}

@@ -3,9 +3,11 @@
 
 pub module
 
+part totals
+
 import ./amount
 import ./bounds
-import ./fraction
+import ./fraction { whole }
 import ./number
 import ./reading
 

@@ -60,3 +60,11 @@ proof fn member_leaves_room(x: Fraction, low: Edge?, high: Edge?) {
     fraction.chain(end.at.value(), x, start.at.value())
   }
 }
+
+pub proof fn holds_equals(bounds: Bounds, x: Fraction, y: Fraction) {
+  require bounds.holds(x), x.equals(y)
+  claim bounds.holds(y)
+
+  if bounds.low is some(low) { fraction.compare_alike(low.at.value(), x, y) }
+  if bounds.high is some(high) { fraction.compare_alike(high.at.value(), x, y) }
+}

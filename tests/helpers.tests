@@ -10,3 +10,6 @@ pub fn interval(bounds: Bounds) -> Text {
   high = bounds.high.map(edge => "{edge.at}{if edge.is_closed { "]" } else { ")" }}") else "..)"
   "{low}, {high}"
 }
+
+// Reads readings that are separated by spaces.
+pub fn amounts(text: Str) -> List<Amount> { text.words().map(word => readings.parse(word)) }
