@@ -110,15 +110,41 @@ pub fn Amount.plus(self, other: Amount) -> Amount {
   }
 
   claim result.measured.value().equals(@measured.value().plus(other.measured.value()))
-  claim result.counts.measured == @counts.measured + other.counts.measured
-  claim result.counts.too_low == @counts.too_low + other.counts.too_low
-  claim result.counts.too_high == @counts.too_high + other.counts.too_high
+  claim result.counts.is_sum(@counts, other.counts)
 
   Amount {
     bounds: @bounds.plus(other.bounds),
     measured: @measured.plus(other.measured),
     counts: @counts.plus(other.counts),
   }
+}
+
+// A divisor that might be 0, such as "<0.5", is taken to be its other values. Returns none if the
+// divisor is exactly 0.
+pub fn Amount.divided_by(self, divisor: Amount) -> Amount? {
+  claim (result is none) == divisor.bounds.is_only_zero()
+  claim if result is some(ratio) {
+    every x: Fraction {
+      every y: Fraction {
+        if @bounds.holds(x) and divisor.bounds.holds(y) and y.top != 0 {
+          ratio.bounds.holds(x.over(y))
+        }
+      }
+    }
+  }
+
+  claim if result is some(ratio) { ratio.counts.is_sum(@counts, divisor.counts) }
+
+  bounds = try @bounds.divided_by(divisor.bounds)
+
+  // With an unknown divisor, no part of the ratio has been measured.
+  measured = if divisor.bounds.exact() is some(value) {
+    @measured.divided_by(value) else panic("a divisor of exactly 0 was refused")
+  } else {
+    Number.of(0)
+  }
+
+  Amount { bounds, measured, counts: @counts.plus(divisor.counts) }
 }
 
 // Compares every value that the amount could have with a limit.
@@ -139,4 +165,10 @@ pub spec fn could_be(reading: Reading, scale: Scale, x: Fraction) -> Bool {
     :more_than(limit) => order(x, limit.value()) > 0
     :at_least(limit) => order(x, limit.value()) >= 0
   }
+}
+
+pub spec fn Counts.is_sum(self, first: Counts, second: Counts) -> Bool {
+  @measured == first.measured + second.measured
+    and @too_low == first.too_low + second.too_low
+    and @too_high == first.too_high + second.too_high
 }

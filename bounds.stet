@@ -118,6 +118,105 @@ fn edge_times(edge: Edge?, factor: Number) -> Edge? {
   Edge { at: at.times(factor), is_closed }
 }
 
+// Bounds the quotients that exist, so a divisor that might be 0 is taken to be its other values.
+// Returns none if it has no others.
+pub fn Bounds.divided_by(self, divisor: Bounds) -> Bounds? {
+  claim (result is none) == divisor.is_only_zero()
+  claim if result is some(quotient) {
+    every x: Fraction {
+      every y: Fraction {
+        if @holds(x) and divisor.holds(y) and y.top != 0 { quotient.holds(x.over(y)) }
+      }
+    }
+  } by {
+    quotient_cases(self, divisor)
+  }
+
+  if divisor.is_only_zero() { return none }
+  if @is_only_zero() { return self }
+  if divisor.is_never_negative() { return @over_positive(divisor) }
+  if divisor.is_never_positive() { return @negated().over_positive(divisor.negated()) }
+
+  // The divisor comes as close to 0 as you like, from both sides.
+  Bounds { low: none, high: none }
+}
+
+pub fn Bounds.is_only_zero(self) -> Bool { @is_never_negative() and @is_never_positive() }
+
+fn Bounds.is_never_positive(self) -> Bool { @high is some(high) and high.at.sign() <= 0 }
+
+fn Bounds.is_never_negative(self) -> Bool { @low is some(low) and low.at.sign() >= 0 }
+
+fn Bounds.negated(self) -> Bounds {
+  claim every x: Fraction { result.holds(x.negated()) == @holds(x) } by {
+    if @low is some(low) { fraction.negation_flips(x, low.at.value()) }
+    if @high is some(high) { fraction.negation_flips(x, high.at.value()) }
+  }
+
+  proof if @low is some(low) and @high is some(high) {
+    fraction.negation_flips(low.at.value(), high.at.value())
+  }
+
+  Bounds {
+    low: @high.map(edge => Edge { ..edge, at: edge.at.negated() }),
+    high: @low.map(edge => Edge { ..edge, at: edge.at.negated() }),
+  }
+}
+
+fn Bounds.over_positive(self, divisor: Bounds) -> Bounds {
+  proved require divisor.is_never_negative() and not divisor.is_only_zero()
+  claim every x: Fraction {
+    every y: Fraction {
+      if @holds(x) and divisor.holds(y) and y.top > 0 { result.holds(x.over(y)) }
+    }
+  }
+
+  low = low_quotient(@low, divisor)
+  high = high_quotient(@high, divisor)
+  proof member_leaves_room(@member().over(divisor.positive_member()), low, high)
+  Bounds { low, high }
+}
+
+// The least divisor takes a negative end lowest, and the greatest takes a positive end lowest.
+fn low_quotient(low: Edge?, divisor: Bounds) -> Edge? {
+  proved require divisor.is_never_negative()
+  claim every x: Fraction {
+    every y: Fraction {
+      if meets_low(x, low) and divisor.holds(y) and y.top > 0 { meets_low(x.over(y), result) }
+    }
+  } by {
+    if low is some(edge) and result is some(end) and y.top > 0 {
+      quotient_orders(x, y, edge, divisor, end)
+    }
+  }
+
+  edge = try low
+  edge_over(edge, if edge.at.sign() < 0 { divisor.low } else { divisor.high })
+}
+
+fn high_quotient(high: Edge?, divisor: Bounds) -> Edge? {
+  proved require divisor.is_never_negative()
+  claim every x: Fraction {
+    every y: Fraction {
+      if meets_high(x, high) and divisor.holds(y) and y.top > 0 { meets_high(x.over(y), result) }
+    }
+  } by {
+    if high is some(edge) and result is some(end) and y.top > 0 {
+      quotient_orders(x, y, edge, divisor, end)
+    }
+  }
+
+  edge = try high
+  edge_over(edge, if edge.at.sign() > 0 { divisor.low } else { divisor.high })
+}
+
+// A divisor that's none has no upper bound, so the quotient approaches 0 but never reaches it.
+fn edge_over(dividend: Edge, divisor: Edge?) -> Edge? {
+  if dividend.at.sign() == 0 { return dividend }
+  edge = divisor else return Edge { at: Number.of(0), is_closed: false }
+  Edge { at: try dividend.at.divided_by(edge.at), is_closed: dividend.is_closed and edge.is_closed }
+}
+
 // How the values that a result could have compare with a limit.
 pub table Verdict | may_be_under: Bool | may_be_at: Bool | may_be_over: Bool | words: Str {
   under           | true               | false           | false             | "under"

@@ -37,6 +37,8 @@ pub spec fn Fraction.reciprocal(self) -> Fraction {
   if @top < 0 { Fraction { top: -@bottom, bottom: -@top } } else { self }
 }
 
+pub spec fn Fraction.over(self, divisor: Fraction) -> Fraction { @times(divisor.reciprocal()) }
+
 pub proof fn cancels(reduced: Fraction, factor: Int, unreduced: Fraction) {
   require unreduced.top == reduced.top * factor, unreduced.bottom == reduced.bottom * factor
 
@@ -161,4 +163,34 @@ pub proof fn equal_products(product: Fraction, x: Fraction, y: Fraction, a: Frac
 pub proof fn equal_reciprocals(a: Fraction, b: Fraction) {
   require a.equals(b)
   claim a.top.sign() == b.top.sign() and a.reciprocal().equals(b.reciprocal())
+}
+
+// A larger positive divisor takes a quotient closer to 0.
+pub proof fn quotients_shrink(a: Fraction, x: Fraction, y: Fraction) {
+  require x.top > 0, y.top > 0
+  claim order(a.over(x), a.over(y))
+    == if a.top > 0 { order(y, x) } else if a.top < 0 { order(x, y) } else { 0 }
+
+  prove order(x.reciprocal(), y.reciprocal()) == order(y, x)
+
+  products_follow_sign(x.reciprocal(), y.reciprocal(), a)
+  prove a.over(x) == x.reciprocal().times(a) and a.over(y) == y.reciprocal().times(a)
+}
+
+pub proof fn quotient_sign(a: Fraction, divisor: Fraction) {
+  require divisor.top > 0
+  claim a.over(divisor).top.sign() == a.top.sign()
+}
+
+pub proof fn negation_flips(a: Fraction, b: Fraction) {
+  claim order(a.negated(), b.negated()) == -order(a, b)
+}
+
+// Fractions of different signs are ordered by those.
+pub proof fn signs_order(a: Fraction, b: Fraction) {
+  claim if a.top.sign() != b.top.sign() or a.top == 0 {
+    order(a, b) == (a.top.sign() - b.top.sign()).sign()
+  }
+
+  unfold order(a, b)
 }

@@ -106,9 +106,7 @@ pub fn Number.reciprocal(self) -> Number? {
 // Returns none if the divisor is 0.
 pub fn Number.divided_by(self, divisor: Number) -> Number? {
   claim (result is none) == (divisor.value().top == 0)
-  claim if result is some(quotient) {
-    quotient.value().equals(@value().times(divisor.value().reciprocal()))
-  }
+  claim if result is some(quotient) { quotient.value().equals(@value().over(divisor.value())) }
 
   @times(try divisor.reciprocal())
 }

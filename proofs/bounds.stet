@@ -68,3 +68,105 @@ pub proof fn holds_equals(bounds: Bounds, x: Fraction, y: Fraction) {
   if bounds.low is some(low) { fraction.compare_alike(low.at.value(), x, y) }
   if bounds.high is some(high) { fraction.compare_alike(high.at.value(), x, y) }
 }
+
+spec fn Bounds.positive_member(self) -> Fraction {
+  opaque
+
+  require @is_never_negative() and not @is_only_zero()
+  claim @holds(result) and result.top > 0 by {
+    if @low is some(low) {
+      fraction.signs_order(result, low.at.value())
+      if @high is some(high) { fraction.signs_order(high.at.value(), low.at.value()) }
+    }
+  }
+
+  low = @low else return fraction.whole(1)
+  high = @high else return fraction.more_than(low.at.value())
+  fraction.midpoint(low.at.value(), high.at.value())
+}
+
+// Leads from x / y to an end of the quotient, first by changing x and then by changing y.
+proof fn quotient_orders(x: Fraction, y: Fraction, edge: Edge, divisor: Bounds, end: Edge) {
+  require y.top > 0
+
+  spec a = edge.at.value()
+  spec q = x.over(y)
+  spec e = end.at.value()
+  claim a.over(y).top.sign() == a.top.sign()
+  claim if order(x, a) <= 0 and order(a.over(y), e) <= 0 {
+    order(q, e) == min(order(x, a), order(a.over(y), e))
+  }
+
+  claim if order(x, a) >= 0 and order(a.over(y), e) >= 0 {
+    order(q, e) == max(order(x, a), order(a.over(y), e))
+  }
+
+  claim if e.top == 0 { order(a.over(y), e) == a.top.sign() }
+  claim if divisor.low is some(least) { divides_in_order(a, y, least.at.value(), e) }
+  claim if divisor.high is some(most) { divides_in_order(a, y, most.at.value(), e) }
+  claim if divisor.high is some(most) and divisor.holds(y) { most.at.value().top > 0 }
+
+  fraction.quotient_sign(a, y)
+  fraction.products_follow_sign(x, a, y.reciprocal())
+  fraction.chain(q, a.over(y), e)
+  fraction.signs_order(a.over(y), e)
+  if divisor.low is some(least) { divides(a, y, least.at.value(), e) }
+  if divisor.high is some(most) {
+    divides(a, y, most.at.value(), e)
+    fraction.signs_order(y, most.at.value())
+  }
+}
+
+spec fn divides_in_order(a: Fraction, y: Fraction, divisor: Fraction, quotient: Fraction) -> Bool {
+  if divisor.top > 0 and quotient.equals(a.over(divisor)) and a.top != 0 {
+    order(a.over(y), quotient) == if a.top > 0 { order(divisor, y) } else { order(y, divisor) }
+  } else {
+    true
+  }
+}
+
+proof fn divides(a: Fraction, y: Fraction, divisor: Fraction, quotient: Fraction) {
+  require y.top > 0
+  claim divides_in_order(a, y, divisor, quotient)
+
+  if divisor.top > 0 and quotient.equals(a.over(divisor)) {
+    fraction.quotients_shrink(a, y, divisor)
+    fraction.compare_alike(a.over(y), quotient, a.over(divisor))
+  }
+}
+
+proof fn quotient_cases(dividend: Bounds, divisor: Bounds) {
+  claim every y: Fraction {
+    if divisor.holds(y) and divisor.is_never_negative() { y.top >= 0 }
+  } by {
+    if divisor.low is some(low) { fraction.signs_order(y, low.at.value()) }
+  }
+
+  claim every y: Fraction {
+    if divisor.holds(y) and divisor.is_never_positive() { y.top <= 0 }
+  } by {
+    if divisor.high is some(high) { fraction.signs_order(y, high.at.value()) }
+  }
+
+  claim every x: Fraction {
+    every y: Fraction { x.negated().over(y.negated()) == x.over(y) }
+  }
+
+  claim every x: Fraction {
+    every y: Fraction {
+      if dividend.is_only_zero() and dividend.holds(x) { dividend.holds(x.over(y)) }
+    }
+  } by {
+    if dividend.is_only_zero()
+        and dividend.holds(x)
+        and dividend.low is some(low)
+        and dividend.high is some(high) {
+      fraction.signs_order(x, low.at.value())
+      fraction.signs_order(x, high.at.value())
+      prove x.top == 0
+      prove x.over(y).top == 0
+      fraction.signs_order(x, x.over(y))
+      holds_equals(dividend, x, x.over(y))
+    }
+  }
+}
