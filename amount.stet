@@ -10,7 +10,7 @@ pub type Count = Int where it >= 0
 // How many readings of each kind went into an amount.
 pub data Counts { measured: Count = 0, too_low: Count = 0, too_high: Count = 0 }
 
-fn Counts.plus(self, other: Counts) -> Counts {
+internal fn Counts.plus(self, other: Counts) -> Counts {
   Counts {
     measured: @measured + other.measured,
     too_low: @too_low + other.too_low,
@@ -77,6 +77,14 @@ fn too_low(limit: Edge, scale: Scale) -> Amount {
 fn too_high(limit: Edge) -> Amount {
   bounds = Bounds.between(limit, none) else panic("one end always leaves room")
   Amount { bounds, measured: Number.of(0), counts: Counts { too_high: 1 } }
+}
+
+internal fn Amount.from_parts(
+  take bounds: Bounds,
+  take measured: Number,
+  counts: Counts,
+) -> Amount {
+  Amount { bounds, measured, counts }
 }
 
 // The total of no readings, to start a running total from.

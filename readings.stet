@@ -3,12 +3,13 @@
 
 pub module
 
-part totals
+part median, totals
 
 import ./amount
 import ./bounds
 import ./fraction { whole }
 import ./number
+import ./ranks
 import ./reading
 
 pub type Amount = amount.Amount

@@ -1,0 +1,67 @@
+// The median of amounts whose order may be unknown.
+
+part of readings
+
+// Returns none if there are no amounts. With an even number of them, it's the mean of the middle
+// two.
+pub fn median(amounts: [Amount]) -> Amount? {
+  claim (result is none) == amounts.is_empty()
+  claim if result is some(found) { counts_all(found.counts, amounts) }
+  claim if result is some(found) {
+    every xs: List<Fraction> {
+      every a: Fraction {
+        every b: Fraction {
+          if are_possible(xs, amounts) and are_middle(a, b, xs) {
+            found.bounds.holds(a.plus(b).over(whole(2)))
+          }
+        }
+      }
+    }
+  }
+
+  if amounts.is_empty() { return none }
+  all = amounts.map(each => each.bounds)
+  prove every xs: List<Fraction> {
+    if are_possible(xs, amounts) { ranks.hold_each(all, xs) }
+  }
+
+  (lower, upper) = ranks.middle(all)
+  measured = measured_portion(lower, amounts).plus(measured_portion(upper, amounts))
+  Amount.from_parts(lower.plus(upper).times(half()), measured.times(half()), total_counts(amounts))
+}
+
+// Returns how much was measured of a middle value that has these bounds. If they're the bounds of
+// some inputs, it has their measured portion. Otherwise it's not known which input it is.
+fn measured_portion(middle: Bounds, amounts: [Amount]) -> Number {
+  if middle.exact() is some(value) { return value }
+  portions = amounts.filter_map(each => if each.bounds == middle { each.measured } else { none })
+  if portions.first() is some(first) and portions.all(each => each == first) {
+    first
+  } else {
+    Number.of(0)
+  }
+}
+
+fn total_counts(amounts: [Amount]) -> Counts {
+  claim counts_all(result, amounts)
+
+  var counts = Counts {}
+  for index, each in amounts {
+    invariant counts_all(counts, amounts[..index])
+
+    counts = counts.plus(each.counts)
+  }
+
+  counts
+}
+
+fn half() -> Number {
+  claim result.value() == whole(2).reciprocal()
+
+  Number.of(2).reciprocal() else panic("2 isn't 0")
+}
+
+// Whether a and b would be in the middle if xs were sorted.
+pub spec fn are_middle(a: Fraction, b: Fraction, xs: [Fraction]) -> Bool {
+  ranks.has_rank(a, xs, (xs.size - 1) / 2) and ranks.has_rank(b, xs, xs.size / 2)
+}
