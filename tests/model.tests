@@ -1,0 +1,182 @@
+// Checks verdicts against a model that knows nothing of bounds. It tries possible true values for
+// each reading, does the plain calculation on them, and sees whether the answers agree. The proofs
+// say that bounds are never too narrow, and this shows that they aren't too wide either.
+
+import readings { Amount, Counts, Instrument, Number, Verdict, Weighted }
+
+type Kind = measured | less_than | at_most | more_than | at_least
+type Small = Int where -3 <= it <= 3
+data Input { kind: Kind, limit: Small, is_signed: Bool, weight: Small }
+type Inputs = List<Input> where 1 <= it.size <= 4
+
+// A true value is a count of millionths, so one step is too small to cross any limit that's tried.
+const unit = 1_000_000
+const huge = 1_000_000 * unit
+
+data Quotient { top: i128, bottom: i128 }
+
+fn Input.needs_sign(self) -> Bool {
+  @is_signed or @limit < 0 or (@limit == 0 and @kind is :less_than)
+}
+
+fn Input.amount(self) -> Amount {
+  prefix = match @kind {
+    :measured => ""
+    :less_than => "<"
+    :at_most => "<="
+    :more_than => ">"
+    :at_least => ">="
+  }
+
+  scale: readings.Scale = if @needs_sign() { :signed } else { :non_negative }
+  readings.parse("{prefix}{@limit}", Instrument { scale })
+}
+
+fn Input.true_values(self) -> List<Int> {
+  limit = @limit * unit
+  [-huge, -1, 0, 1, limit - 1, limit, limit + 1, huge].filter(value => {
+    (value >= 0 or @needs_sign()) and match @kind {
+      :measured => value == limit
+      :less_than => value < limit
+      :at_most => value <= limit
+      :more_than => value > limit
+      :at_least => value >= limit
+    }
+  })
+}
+
+// Returns every combination of true values.
+fn worlds(inputs: [Input]) -> List<List<Int>> {
+  var all: List<List<Int>> = [[]]
+  for input in inputs {
+    all = all.flat_map(world => input.true_values().map(value => world + [value]))
+  }
+
+  all
+}
+
+fn agreed_verdict(answers: [Quotient], twelfths: Int) -> Verdict {
+  is_under = answers.any(answer => answer.top * 12 < answer.bottom * twelfths)
+  is_at = answers.any(answer => answer.top * 12 == answer.bottom * twelfths)
+  is_over = answers.any(answer => answer.top * 12 > answer.bottom * twelfths)
+  if is_under and is_over { return :undecided }
+  if is_under {
+    return if is_at { :at_or_under } else { :under }
+  }
+
+  if is_over {
+    return if is_at { :at_or_over } else { :over }
+  }
+
+  :at
+}
+
+fn check(result: Amount?, inputs: [Input], answers: [Quotient]) {
+  expect (result is none) == answers.is_empty()
+  amount = result else return
+  for twelfths in -120..=120 {
+    limit = Number.fraction(twelfths, 12) else panic("12 isn't 0")
+    expect amount.verdict(limit) == agreed_verdict(answers, twelfths)
+  }
+
+  expect amount.counts == Counts {
+    measured: inputs.count(input => input.kind is :measured),
+    too_low: inputs.count(input => input.kind is :less_than | :at_most),
+    too_high: inputs.count(input => input.kind is :more_than | :at_least),
+  }
+}
+
+fn amounts(inputs: [Input]) -> List<Amount> { inputs.map(input => input.amount()) }
+
+fn terms(inputs: [Input]) -> List<Weighted> {
+  inputs.map(input => Weighted { amount: input.amount(), weight: Number.of(input.weight) })
+}
+
+fn weighted_sum(world: [Int], inputs: [Input]) -> Int {
+  var sum = 0
+  for index, value in world { sum += value * inputs[index].weight }
+  sum
+}
+
+test "totals" (inputs: Inputs) {
+  answers = worlds(inputs).map(world => Quotient { top: world.sum(), bottom: unit })
+  check(readings.total(amounts(inputs)), inputs, answers)
+}
+
+test "means" (inputs: Inputs) {
+  answers = worlds(inputs).map(world => Quotient { top: world.sum(), bottom: unit * world.size })
+  check(readings.mean(amounts(inputs)), inputs, answers)
+}
+
+test "weighted totals" (inputs: Inputs) {
+  answers = worlds(inputs).map(world => Quotient { top: weighted_sum(world, inputs), bottom: unit })
+  sum = readings.weighted_total(terms(inputs))
+  check(sum, inputs, answers)
+
+  measured =
+    inputs.sum(input => if input.kind is :measured { input.limit * input.weight } else { 0 })
+  expect sum.measured == Number.of(measured)
+  expect sum.unknown()
+    == readings.weighted_total(terms(inputs.filter(input => input.kind is not :measured))).bounds
+}
+
+test "weighted means" (inputs: Inputs) {
+  weight = inputs.sum(input => input.weight)
+  if weight == 0 or inputs.any(input => input.weight < 0) {
+    expect readings.weighted_mean(terms(inputs)) fails _
+    return
+  }
+
+  answers = worlds(inputs)
+    .map(world => Quotient { top: weighted_sum(world, inputs), bottom: unit * weight })
+  check(readings.weighted_mean(terms(inputs)), inputs, answers)
+}
+
+test "medians" (inputs: Inputs) {
+  answers = worlds(inputs).map(world => {
+    sorted = world.sorted()
+    Quotient { top: sorted[(sorted.size - 1) / 2] + sorted[sorted.size / 2], bottom: 2 * unit }
+  })
+
+  check(readings.median(amounts(inputs)), inputs, answers)
+  expect readings.median(amounts(inputs)) == readings.median(amounts(inputs.reversed()))
+}
+
+test "ratios of any two readings" {
+  var all = List<Input>()
+  for kind in Kind.all {
+    for limit in -2..=2 {
+      for is_signed in [false, true] { all.push(Input { kind, limit, is_signed, weight: 1 }) }
+    }
+  }
+
+  for dividend in all {
+    for divisor in all { check_ratio([dividend], [divisor]) }
+  }
+}
+
+// A sum of two can have both of its ends away from 0, or one on each side.
+test "ratios of weighted totals" (a: Input, b: Input, c: Input, d: Input) {
+  check_ratio([a, b], [c, d])
+}
+
+fn check_ratio(dividend: [Input], divisor: [Input]) {
+  var answers = List<Quotient>()
+  for top in sums(dividend) {
+    for bottom in sums(divisor) {
+      if bottom != 0 {
+        answers.push(Quotient { top: top * bottom.sign(), bottom: bottom.abs() })
+      }
+    }
+  }
+
+  ratio =
+    readings.weighted_total(terms(dividend)).divided_by(readings.weighted_total(terms(divisor)))
+  check(ratio, copy dividend + copy divisor, answers)
+}
+
+// A sum that can be on both sides of 0 can be just beside it too, where a divisor matters most.
+fn sums(inputs: [Input]) -> List<Int> {
+  all = worlds(inputs).map(world => weighted_sum(world, inputs))
+  if all.any(sum => sum < 0) and all.any(sum => sum > 0) { all + [-1, 1] } else { all }
+}
