@@ -4,6 +4,7 @@ import ./bounds { Bounds, Edge, Verdict }
 import ./fraction { Fraction, order, whole }
 import ./number { Number }
 import ./reading { Reading, ReadingError, Scale }
+import ./stand_in { Convention, Substitute }
 
 pub type Count = Int where it >= 0
 
@@ -22,6 +23,7 @@ pub type Amount {
   pub readonly bounds: Bounds,    // every value that the amount could have
   pub readonly measured: Number,  // the portion that was actually measured
   pub readonly counts: Counts,
+  stand_ins: List<Number?>,  // one for each convention, or empty if the amount is exact
 }
 
 pub Amount is Equal
@@ -45,11 +47,7 @@ pub fn Amount.of(reading: Reading, scale: Scale = :non_negative) -> Amount fails
 
   if scale is :non_negative and goes_below_zero(reading) { fail :negative }
   match reading {
-    :measured(value) => Amount {
-      bounds: Bounds.exactly(value),
-      measured: value,
-      counts: Counts { measured: 1 },
-    }
+    :measured(value) => exactly(value, Counts { measured: 1 })
     :less_than(limit) => too_low(Edge { at: limit, is_closed: false }, scale)
     :at_most(limit) => too_low(Edge { at: limit, is_closed: true }, scale)
     :more_than(limit) => too_high(Edge { at: limit, is_closed: false })
@@ -64,6 +62,10 @@ fn goes_below_zero(reading: Reading) -> Bool {
   }
 }
 
+fn exactly(value: Number, counts: Counts) -> Amount {
+  Amount { bounds: Bounds.exactly(value), measured: value, counts, stand_ins: [] }
+}
+
 fn too_low(limit: Edge, scale: Scale) -> Amount {
   floor: Edge? = match scale {
     :non_negative => Edge { at: Number.of(0), is_closed: true }
@@ -71,20 +73,26 @@ fn too_low(limit: Edge, scale: Scale) -> Amount {
   }
 
   bounds = Bounds.between(floor, limit) else panic("a limit under the floor was refused")
-  Amount { bounds, measured: Number.of(0), counts: Counts { too_low: 1 } }
+  Amount.from_parts(bounds, Number.of(0), Counts { too_low: 1 }, each => each.below(limit.at))
 }
 
 fn too_high(limit: Edge) -> Amount {
   bounds = Bounds.between(limit, none) else panic("one end always leaves room")
-  Amount { bounds, measured: Number.of(0), counts: Counts { too_high: 1 } }
+  Amount.from_parts(bounds, Number.of(0), Counts { too_high: 1 }, _ => limit.at)
 }
 
 internal fn Amount.from_parts(
   take bounds: Bounds,
   take measured: Number,
   counts: Counts,
+  substitute: fn(Convention) -> Number?,
 ) -> Amount {
-  Amount { bounds, measured, counts }
+  var stand_ins = List<Number?>()
+  if bounds.exact() is none {
+    for convention in Convention.all { stand_ins.push(substitute(convention)) }
+  }
+
+  Amount { bounds, measured, counts, stand_ins }
 }
 
 // The total of no readings, to start a running total from.
@@ -92,7 +100,7 @@ pub fn Amount.zero() -> Amount {
   claim result.bounds.holds(whole(0)) and result.measured.value() == whole(0)
   claim result.counts == Counts {}
 
-  Amount { bounds: Bounds.exactly(Number.of(0)), measured: Number.of(0), counts: Counts {} }
+  exactly(Number.of(0), Counts {})
 }
 
 // The portion that wasn't measured. Adding the measured portion to it gives the bounds.
@@ -107,7 +115,9 @@ pub fn Amount.times(self, factor: Number) -> Amount {
   claim result.measured.value().equals(@measured.value().times(factor.value()))
   claim result.counts == @counts
 
-  Amount { bounds: @bounds.times(factor), measured: @measured.times(factor), counts: @counts }
+  Amount.from_parts(@bounds.times(factor), @measured.times(factor), @counts, convention => {
+    (try @substituted(convention)).times(factor)
+  })
 }
 
 pub fn Amount.plus(self, other: Amount) -> Amount {
@@ -120,11 +130,11 @@ pub fn Amount.plus(self, other: Amount) -> Amount {
   claim result.measured.value().equals(@measured.value().plus(other.measured.value()))
   claim result.counts.is_sum(@counts, other.counts)
 
-  Amount {
-    bounds: @bounds.plus(other.bounds),
-    measured: @measured.plus(other.measured),
-    counts: @counts.plus(other.counts),
-  }
+  bounds = @bounds.plus(other.bounds)
+  measured = @measured.plus(other.measured)
+  Amount.from_parts(bounds, measured, @counts.plus(other.counts), convention => {
+    (try @substituted(convention)).plus(try other.substituted(convention))
+  })
 }
 
 // A divisor that might be 0, such as "<0.5", is taken to be its other values. Returns none if the
@@ -152,7 +162,9 @@ pub fn Amount.divided_by(self, divisor: Amount) -> Amount? {
     Number.of(0)
   }
 
-  Amount { bounds, measured, counts: @counts.plus(divisor.counts) }
+  Amount.from_parts(bounds, measured, @counts.plus(divisor.counts), convention => {
+    (try @substituted(convention)).divided_by(try divisor.substituted(convention))
+  })
 }
 
 // Compares every value that the amount could have with a limit.
@@ -162,6 +174,16 @@ pub fn Amount.verdict(self, limit: Number) -> Verdict {
   }
 
   @bounds.verdict(limit)
+}
+
+// Returns what the same calculation gives when each reading beyond a limit is replaced by the
+// convention's number. Returns none if that divides by 0, or takes a share of a negative limit.
+pub fn Amount.stand_in(self, convention: Convention) -> Substitute? {
+  Substitute { value: try @substituted(convention), convention }
+}
+
+internal fn Amount.substituted(self, convention: Convention) -> Number? {
+  if @stand_ins.is_empty() { @bounds.exact() } else { @stand_ins[Int(convention)] }
 }
 
 // Whether an instrument could give this reading when the true value is x.

@@ -27,7 +27,19 @@ pub fn median(amounts: [Amount]) -> Amount? {
 
   (lower, upper) = ranks.middle(all)
   measured = measured_portion(lower, amounts).plus(measured_portion(upper, amounts))
-  Amount.from_parts(lower.plus(upper).times(half()), measured.times(half()), total_counts(amounts))
+  counts = total_counts(amounts)
+  Amount.from_parts(lower.plus(upper).times(half()), measured.times(half()), counts, convention => {
+    substituted_median(amounts, convention)
+  })
+}
+
+fn substituted_median(amounts: [Amount], convention: Convention) -> Number? {
+  require not amounts.is_empty()
+
+  var values = List<Number>()
+  for each in amounts { values.push(try each.substituted(convention)) }
+  values.sort_with((a, b) => a.compare(b) < 0)
+  values[(values.size - 1) / 2].plus(values[values.size / 2]).times(half())
 }
 
 // Returns how much was measured of a middle value that has these bounds. If they're the bounds of

@@ -11,6 +11,7 @@ import ./fraction { whole }
 import ./number
 import ./ranks
 import ./reading
+import ./stand_in
 
 pub type Amount = amount.Amount
 pub type Counts = amount.Counts
@@ -28,6 +29,9 @@ pub type ReadingError = reading.ReadingError
 pub type Bounds = bounds.Bounds
 pub type Edge = bounds.Edge
 pub type Verdict = bounds.Verdict
+
+pub type Convention = stand_in.Convention
+pub type Substitute = stand_in.Substitute
 
 // Only claims use this.
 pub type Fraction = fraction.Fraction

@@ -79,6 +79,13 @@ fn check(result: Amount?, inputs: [Input], answers: [Quotient]) {
     expect amount.verdict(limit) == agreed_verdict(answers, twelfths)
   }
 
+  // A stand-in may sit on an open end, but is never beyond one.
+  for convention in readings.Convention.all {
+    substitute = amount.stand_in(convention) else continue
+    if amount.bounds.low is some(low) { expect substitute.value.compare(low.at) >= 0 }
+    if amount.bounds.high is some(high) { expect substitute.value.compare(high.at) <= 0 }
+  }
+
   expect amount.counts == Counts {
     measured: inputs.count(input => input.kind is :measured),
     too_low: inputs.count(input => input.kind is :less_than | :at_most),

@@ -1,0 +1,31 @@
+// The conventional numbers that are put in place of readings beyond a limit.
+
+import ./number { Number }
+
+// What's put in place of a reading that's too low. One that's too high is always given its limit.
+// The square root of 2 isn't a fraction, so that share is rounded to eight digits.
+pub table Convention  | share: Str   | words: Str {
+  zero                | "0"          | "0"
+  half_limit          | "0.5"        | "half the limit"
+  limit_over_root_two | "0.70710678" | "the limit over √2"
+  limit               | "1"          | "the limit"
+}
+
+// What a result would be if a convention's numbers had been measured. It isn't an amount, so it has
+// no verdict and can't be mixed with readings.
+pub data Substitute { value: Number, convention: Convention }
+
+pub Substitute is Shown {
+  fn text(self) -> Text {
+    "stand-in {@value} (too low as {@convention.words}, too high as the limit)"
+  }
+}
+
+const shares: List<Number> =
+  Convention.all.map(each => Number.parse(each.share) catch _ { panic("a share is a number") })
+
+// Returns none if the convention's number would be above the limit, as half of -20 is.
+internal fn Convention.below(self, limit: Number) -> Number? {
+  value = limit.times(shares[Int(self)])
+  if value.compare(limit) <= 0 { value } else { none }
+}
