@@ -11,6 +11,12 @@ pub type Count = Int where it >= 0
 // How many readings of each kind went into an amount.
 pub data Counts { measured: Count = 0, too_low: Count = 0, too_high: Count = 0 }
 
+pub Counts is Shown {
+  fn text(self) -> Text {
+    "{@measured} measured, {@too_low} too low, {@too_high} too high"
+  }
+}
+
 internal fn Counts.plus(self, other: Counts) -> Counts {
   Counts {
     measured: @measured + other.measured,
@@ -27,6 +33,10 @@ pub type Amount {
 }
 
 pub Amount is Equal
+
+pub Amount is Shown {
+  fn text(self) -> Text { @bounds.describe() }
+}
 
 // Fails if the reading goes below 0 on a scale that doesn't.
 pub fn Amount.of(reading: Reading, scale: Scale = :non_negative) -> Amount fails ReadingError {

@@ -3,7 +3,7 @@
 part proofs/bounds
 
 import ./fraction { Fraction, order }
-import ./number { Number }
+import ./number { Digits, Number, default_digits }
 
 // One end of a range. A closed end is itself a possible value.
 pub data Edge { at: Number, is_closed: Bool }
@@ -215,6 +215,56 @@ fn edge_over(dividend: Edge, divisor: Edge?) -> Edge? {
   if dividend.at.sign() == 0 { return dividend }
   edge = divisor else return Edge { at: Number.of(0), is_closed: false }
   Edge { at: try dividend.at.divided_by(edge.at), is_closed: dividend.is_closed and edge.is_closed }
+}
+
+// Rounds each end outward to some significant digits, so that no possible value is left out.
+pub fn Bounds.rounded(self, digits: Digits) -> Bounds {
+  claim every x: Fraction {
+    if @holds(x) { result.holds(x) }
+  }
+
+  low = edge_rounded(@low, digits, :floor)
+  high = edge_rounded(@high, digits, :ceiling)
+  proof member_leaves_room(@member(), low, high)
+  Bounds { low, high }
+}
+
+// An end that has moved is no longer a possible value, so it's open.
+fn edge_rounded(edge: Edge?, digits: Digits, rounding: Round) -> Edge? {
+  claim every x: Fraction {
+    (if rounding is :floor and meets_low(x, edge) { meets_low(x, result) })
+      and (if rounding is :ceiling and meets_high(x, edge) { meets_high(x, result) })
+  } by {
+    if edge is some(before) and result is some(after) {
+      fraction.chain(x, before.at.value(), after.at.value())
+    }
+  }
+
+  before = try edge
+  at = before.at.rounded(digits, rounding)
+  Edge { at, is_closed: before.is_closed and at.compare(before.at) == 0 }
+}
+
+// Puts the bounds in words, as in "at least 3.2 and less than 3.7". If only one value is possible,
+// it writes that.
+pub fn Bounds.describe(self, digits: Digits = default_digits) -> Text {
+  if @exact() is some(value) { return value.describe(digits) }
+
+  shown = @rounded(digits)
+  var phrases = List<Text>()
+  if shown.low is some(low) {
+    phrases.push(if low.is_closed { "at least {low.at}" } else { "more than {low.at}" })
+  }
+
+  if shown.high is some(high) {
+    phrases.push(if high.is_closed { "at most {high.at}" } else { "less than {high.at}" })
+  }
+
+  if phrases.is_empty() { "any value" } else { phrases.join(" and ") }
+}
+
+pub Bounds is Shown {
+  fn text(self) -> Text { @describe() }
 }
 
 // How the values that a result could have compare with a limit.

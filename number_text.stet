@@ -73,6 +73,8 @@ fn reduced(numerator: Integer, denominator: Integer) -> Number {
 // A count of significant digits.
 pub type Digits = u16 where it >= 1
 
+pub const default_digits: Digits = 6
+
 // Rounds to some significant digits, but keeps all of the digits before the point.
 pub fn Number.rounded(self, digits: Digits, rounding: Round) -> Number {
   claim if rounding is :floor { order(result.value(), @value()) <= 0 }
@@ -84,6 +86,12 @@ pub fn Number.rounded(self, digits: Digits, rounding: Round) -> Number {
   rounded = reduced(units, scale)
   proof chain(rounded.value(), Fraction { top: units.value(), bottom: scale.value() }, @value())
   rounded
+}
+
+// Writes the nearest decimal, and says so if that isn't exact, as in "about 0.333".
+pub fn Number.describe(self, digits: Digits = default_digits) -> Text {
+  nearest = @rounded(digits, :half_even)
+  if nearest == self { "{nearest}" } else { "about {nearest}" }
 }
 
 // Returns the power of ten that the first significant digit stands for.

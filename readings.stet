@@ -3,7 +3,7 @@
 
 pub module
 
-part median, totals
+part median, report, totals
 
 import ./amount
 import ./bounds

@@ -1,6 +1,6 @@
 // The conventional numbers that are put in place of readings beyond a limit.
 
-import ./number { Number }
+import ./number { Digits, Number, default_digits }
 
 // What's put in place of a reading that's too low. One that's too high is always given its limit.
 // The square root of 2 isn't a fraction, so that share is rounded to eight digits.
@@ -15,10 +15,12 @@ pub table Convention  | share: Str   | words: Str {
 // no verdict and can't be mixed with readings.
 pub data Substitute { value: Number, convention: Convention }
 
+pub fn Substitute.describe(self, digits: Digits = default_digits) -> Text {
+  "stand-in {@value.describe(digits)} (too low as {@convention.words}, too high as the limit)"
+}
+
 pub Substitute is Shown {
-  fn text(self) -> Text {
-    "stand-in {@value} (too low as {@convention.words}, too high as the limit)"
-  }
+  fn text(self) -> Text { @describe() }
 }
 
 const shares: List<Number> =
