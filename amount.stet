@@ -183,6 +183,19 @@ pub fn Amount.verdict(self, limit: Number) -> Verdict {
     if @bounds.holds(x) { result.allows(order(x, limit.value())) }
   }
 
+  // It never hedges: each outcome that it leaves open is that of some value within the bounds.
+  claim if result.allows(-1) {
+    any x: Fraction { @bounds.holds(x) and order(x, limit.value()) < 0 }
+  }
+
+  claim if result.allows(0) { @bounds.holds(limit.value()) }
+  claim if result.allows(1) {
+    any x: Fraction { @bounds.holds(x) and order(x, limit.value()) > 0 }
+  }
+
+  claim (result.may_be_under, result.may_be_at, result.may_be_over)
+    == (result.allows(-1), result.allows(0), result.allows(1))
+
   @bounds.verdict(limit)
 }
 
