@@ -21,3 +21,18 @@
 4. Every input is counted exactly once, as measured, too low or too high.
 5. A detection limit never leaks into the measured portion of a total or an average.
 6. Text that isn't clearly a reading is refused, and never guessed at.
+
+## Other rules that a user would notice
+- Counts describe the inputs, so a weight of 0 or a negative factor doesn't change them. A ratio
+  counts the readings on both of its sides.
+- A ratio whose divisor isn't known exactly has a measured portion of 0.
+- A divisor that could be on either side of 0 gives a ratio with no bounds. Exactly 0 divided by
+  anything but exactly 0 is 0.
+- "<0" is refused on a scale that isn't signed, since no value fits it. "≤0" is exactly 0, and counts
+  as too low.
+- "<LOQ", units after the number, and ranges such as "1-2" are refused.
+- There's no stand-in if it would divide by 0, or if a share of a negative limit would be above that
+  limit. A report says so. The limit over √2 is the limit times 0.70710678.
+- A report of an exact result has no stand-in lines.
+- Rounding keeps every digit before the point. A rounded end is shown as open, any other rounded
+  number is marked "about", and the limit of a verdict is never rounded.

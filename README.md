@@ -1,3 +1,100 @@
 # readings
 
-A Stet package for computing with readings such as "<0.5" and ">2,000".
+A Stet package for results such as "<0.5" and ">2,000", which an instrument gives when a value is
+beyond what it can detect or measure. It computes with them as open or closed bounds, in exact
+arithmetic, and calls a result over or under a limit only if every value it could have agrees.
+
+Add it to your project with `stet add PATH/TO/THIS/FOLDER lab/readings`, and then:
+
+```stet
+import lab/readings { Number, ReportOptions }
+
+fn main() {
+  diluted = readings.parse("<0.5").times(Number.of(10))
+  sum = readings.total([readings.parse("1.2"), diluted, readings.parse("3.5")])
+
+  if sum.verdict(Number.of(10)) is :under { Console.print("Certainly under 10.") }
+
+  options = ReportOptions { limit: Number.of(8), stand_ins: [:half_limit] }
+  Console.print(readings.report(sum, options))
+}
+```
+```
+Certainly under 10.
+Result:   at least 4.7 and less than 9.7
+Measured: 4.7
+Unknown:  at least 0 and less than 5
+Inputs:   2 measured, 1 too low, 0 too high
+Verdict:  undecided, as it could be under or over the limit of 8
+Assumed:  stand-in 7.2 (too low as half the limit, too high as the limit)
+```
+demo/main.stet is a longer example, which `stet build demo/main.stet -o tmp/demo` builds.
+
+## Readings
+`parse(text, instrument)` returns an `Amount`, or fails with a `ReadingError`. If you already have
+the number, use `Amount.of(:less_than(limit))`.
+
+| Text, in any case | Meaning |
+|-|-|
+| `1.25`, `2,000`, `1.2e-3` | Measured. A comma has to separate thousands, so `0,5` is refused. |
+| `<0.5`, `less than 0.5`, `below 0.5` | Too low: from 0 up to 0.5, without 0.5 |
+| `<=0.5`, `≤0.5`, `at most 0.5` | The same, with 0.5 |
+| `>2,000`, `more than 2,000`, `greater than 2,000`, `above 2,000` | Too high: anything above 2,000 |
+| `>=2,000`, `≥2,000`, `at least 2,000` | The same, with 2,000 |
+| `ND`, `N.D.`, `not detected`, `BDL`, `<DL`, `<LOD` | Less than the `Instrument`'s `detection_limit` |
+| `TNTC`, `over range` | More than its `upper_limit` |
+
+Values are taken to be 0 or more, and negative readings are refused. For temperatures or logarithms,
+pass `Instrument { scale: :signed }`, and "<0.5" then has no lower bound. A number may have up to
+`max_digits` digits, which is 5,000 unless you change it.
+
+## Calculations
+Each of these gives another `Amount`, so they can be combined. Factors, weights and limits are exact
+`Number`s, from `Number.of(10)`, `Number.parse("0.5")` or `Number.fraction(1, 3)`.
+
+| Call | What it gives |
+|-|-|
+| `a.times(factor)` | A dilution, a weight or a change of units |
+| `a.plus(b)`, `total(amounts)` | A sum. A running total starts from `Amount.zero()`. |
+| `weighted_total(terms)` | A sum of `Weighted { amount, weight }`. A weight of -1 subtracts a blank. |
+| `mean(amounts)`, `median(amounts)` | An average, or none for an empty list |
+| `weighted_mean(terms)` | An average. It fails if a weight is negative, or none is above 0. |
+| `a.divided_by(b)` | A ratio, or none if `b` is exactly 0. 5 over "<0.5" is more than 10. |
+
+Each use of an amount is treated as a separate reading. If you use one twice, as in a part divided by
+a total that includes it, it's counted twice, and the bounds are true but may be wider than needed.
+
+## Results
+| Read | What it is |
+|-|-|
+| `a.bounds` | Every value it could have: `low` and `high` ends, each open, closed or missing. `exact()` gives the value if there's only one. |
+| `a.measured`, `a.unknown()` | The measured portion, and the bounds of the rest |
+| `a.counts` | How many inputs were `measured`, `too_low` and `too_high` |
+| `a.verdict(limit)` | `:under`, `:at_or_under`, `:at`, `:at_or_over`, `:over` or `:undecided` |
+| `a.stand_in(convention)` | The result with low readings replaced by `:zero`, `:half_limit`, `:limit_over_root_two` or `:limit`, and high ones by their limit |
+| `report(a, options)` | All of that as text, to six significant `digits` by default. Bounds are rounded outward. |
+
+**Not being `:over` doesn't mean passing.** To check that a limit isn't exceeded, write
+`not a.verdict(limit).may_be_over`.
+
+A million readings take about a second to total, five for a median, and 1 GB to hold. Totals of many
+ratios are slower, since their exact denominators grow: 20,000 took ten seconds.
+
+## What's proved
+- A reading's bounds hold exactly the values that it could stand for.
+- Whatever the true values are, their scaled value, sum, mean, weighted total, weighted mean, median
+  and ratio lie within the result's bounds. Rounding bounds never leaves a value out.
+- A verdict is true of every value within the bounds, so no stand-in can sway it. It leaves an
+  outcome open only if some value within the bounds has that outcome.
+- Every calculation counts each input once, as its own kind.
+- A reading beyond a limit has a measured portion of 0. That of a scaled value, total or mean is the
+  same calculation on its inputs' measured portions.
+
+Those proofs are about calls that return. They rest on two things that are checked on every call,
+and would panic if they were wrong: that a fraction is reduced by a true common factor, and that a
+median's sort found the middle.
+
+## What's only tested
+- That bounds are no wider than they have to be, against a model that tries possible true values.
+- Reading text, and the wording of reports, including how stand-ins are marked.
+- The values of stand-ins, `unknown()`, and the measured portion of a median or a ratio.
