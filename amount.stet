@@ -193,9 +193,6 @@ pub fn Amount.verdict(self, limit: Number) -> Verdict {
     any x: Fraction { @bounds.holds(x) and order(x, limit.value()) > 0 }
   }
 
-  claim (result.may_be_under, result.may_be_at, result.may_be_over)
-    == (result.allows(-1), result.allows(0), result.allows(1))
-
   @bounds.verdict(limit)
 }
 

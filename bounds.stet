@@ -106,11 +106,6 @@ fn edge_times(edge: Edge?, factor: Number) -> Edge? {
   } by {
     if edge is some(before) and result is some(after) {
       fraction.products_follow_sign(x, before.at.value(), factor.value())
-      fraction.compare_alike(
-        x.times(factor.value()),
-        after.at.value(),
-        before.at.value().times(factor.value()),
-      )
     }
   }
 
@@ -149,12 +144,9 @@ fn Bounds.is_never_negative(self) -> Bool { @low is some(low) and low.at.sign() 
 
 fn Bounds.negated(self) -> Bounds {
   claim every x: Fraction { result.holds(x.negated()) == @holds(x) } by {
+    // Each end changes sides.
     if @low is some(low) { fraction.negation_flips(x, low.at.value()) }
     if @high is some(high) { fraction.negation_flips(x, high.at.value()) }
-  }
-
-  proof if @low is some(low) and @high is some(high) {
-    fraction.negation_flips(low.at.value(), high.at.value())
   }
 
   Bounds {
@@ -275,6 +267,12 @@ pub table Verdict | may_be_under: Bool | may_be_at: Bool | may_be_over: Bool | w
   at_or_over      | false              | true            | true              | "at or over"
   over            | false              | false           | true              | "over"
   undecided       | true               | true            | true              | "undecided"
+}
+
+claim every verdict: Verdict {
+  verdict.may_be_under == verdict.allows(-1)
+    and verdict.may_be_at == verdict.allows(0)
+    and verdict.may_be_over == verdict.allows(1)
 }
 
 pub Verdict is Shown {

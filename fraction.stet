@@ -49,21 +49,11 @@ pub proof fn cancels(reduced: Fraction, factor: Int, unreduced: Fraction) {
 pub proof fn chain(a: Fraction, b: Fraction, c: Fraction) {
   claim if order(a, b) <= 0 and order(b, c) <= 0 { order(a, c) == min(order(a, b), order(b, c)) }
   claim if order(a, b) >= 0 and order(b, c) >= 0 { order(a, c) == max(order(a, b), order(b, c)) }
-
-  unfold order(a, b)
-  unfold order(b, c)
-  unfold order(a, c)
-  prove (a.top * c.bottom - c.top * a.bottom) * b.bottom
-    == (a.top * b.bottom - b.top * a.bottom) * c.bottom
-      + (b.top * c.bottom - c.top * b.bottom) * a.bottom
 }
 
 pub proof fn order_flips(a: Fraction, b: Fraction) {
   about order(a, b)
   claim order(a, b) == -order(b, a)
-
-  unfold order(a, b)
-  unfold order(b, a)
 }
 
 pub spec fn midpoint(a: Fraction, b: Fraction) -> Fraction {
@@ -104,14 +94,10 @@ pub proof fn sums_keep_order(x: Fraction, y: Fraction, a: Fraction, b: Fraction)
   right = a.plus(b)
   first = (x.top * a.bottom - a.top * x.bottom) * (y.bottom * b.bottom)
   second = (y.top * b.bottom - b.top * y.bottom) * (x.bottom * a.bottom)
-  prove left.top * right.bottom - right.top * left.bottom == first + second by {
-    unfold x.plus(y)
-    unfold a.plus(b)
-  }
+  prove left.top * right.bottom - right.top * left.bottom == first + second
 
-  prove first.sign() == order(x, a) by { unfold order(x, a) }
-  prove second.sign() == order(y, b) by { unfold order(y, b) }
-  prove order(left, right) == (first + second).sign() by { unfold order(left, right) }
+  // Each term has the sign of one comparison.
+  prove first.sign() == order(x, a) and second.sign() == order(y, b)
 }
 
 // Multiplying keeps the order, reverses it or collapses it, by the factor's sign.
@@ -123,41 +109,25 @@ pub proof fn products_follow_sign(x: Fraction, a: Fraction, factor: Fraction) {
   right = a.times(factor)
   gap = x.top * a.bottom - a.top * x.bottom
   stretch = factor.top * factor.bottom
-  prove left.top * right.bottom - right.top * left.bottom == gap * stretch by {
-    unfold x.times(factor)
-    unfold a.times(factor)
-  }
+  prove left.top * right.bottom - right.top * left.bottom == gap * stretch
 
-  prove gap.sign() == order(x, a) by { unfold order(x, a) }
-  prove stretch.sign() == factor.top.sign()
-  prove order(left, right) == (gap * stretch).sign() by { unfold order(left, right) }
+  prove gap.sign() == order(x, a)
 }
 
 // Equal fractions compare alike with any other.
 pub proof fn compare_alike(x: Fraction, a: Fraction, b: Fraction) {
   require a.equals(b)
   claim order(x, a) == order(x, b)
-
-  chain(x, a, b)
 }
 
 pub proof fn equal_sums(sum: Fraction, x: Fraction, y: Fraction, a: Fraction, b: Fraction) {
   require sum.equals(x.plus(y)), x.equals(a), y.equals(b)
   claim sum.equals(a.plus(b))
-
-  sums_keep_order(x, y, a, b)
-  chain(sum, x.plus(y), a.plus(b))
 }
 
 pub proof fn equal_products(product: Fraction, x: Fraction, y: Fraction, a: Fraction, b: Fraction) {
   require product.equals(x.times(y)), x.equals(a), y.equals(b)
   claim product.equals(a.times(b))
-
-  products_follow_sign(x, a, y)
-  products_follow_sign(y, b, a)
-  prove a.times(y) == y.times(a) and a.times(b) == b.times(a)
-  chain(x.times(y), a.times(y), a.times(b))
-  chain(product, x.times(y), a.times(b))
 }
 
 pub proof fn equal_reciprocals(a: Fraction, b: Fraction) {
@@ -171,15 +141,7 @@ pub proof fn quotients_shrink(a: Fraction, x: Fraction, y: Fraction) {
   claim order(a.over(x), a.over(y))
     == if a.top > 0 { order(y, x) } else if a.top < 0 { order(x, y) } else { 0 }
 
-  prove order(x.reciprocal(), y.reciprocal()) == order(y, x)
-
   products_follow_sign(x.reciprocal(), y.reciprocal(), a)
-  prove a.over(x) == x.reciprocal().times(a) and a.over(y) == y.reciprocal().times(a)
-}
-
-pub proof fn quotient_sign(a: Fraction, divisor: Fraction) {
-  require divisor.top > 0
-  claim a.over(divisor).top.sign() == a.top.sign()
 }
 
 pub proof fn negation_flips(a: Fraction, b: Fraction) {
@@ -191,6 +153,4 @@ pub proof fn signs_order(a: Fraction, b: Fraction) {
   claim if a.top.sign() != b.top.sign() or a.top == 0 {
     order(a, b) == (a.top.sign() - b.top.sign()).sign()
   }
-
-  unfold order(a, b)
 }

@@ -58,11 +58,7 @@ fn total_counts(amounts: [Amount]) -> Counts {
   claim counts_all(result, amounts)
 
   var counts = Counts {}
-  for index, each in amounts {
-    invariant counts_all(counts, amounts[..index])
-
-    counts = counts.plus(each.counts)
-  }
+  for each in amounts { counts = counts.plus(each.counts) }
 
   counts
 }

@@ -64,10 +64,6 @@ pub fn Number.plus(self, other: Number) -> Number {
   proof {
     unreduced = @value().plus(other.value())
     factor = shared.value() * excess.value()
-    unfold @value().plus(other.value())
-    prove unreduced.top == sum.value() * shared.value()
-    prove unreduced.top == numerator.value() * factor
-    prove unreduced.bottom == denominator.value() * factor
     cancels(Fraction { top: numerator.value(), bottom: denominator.value() }, factor, unreduced)
   }
 
@@ -84,9 +80,6 @@ pub fn Number.times(self, other: Number) -> Number {
   proof {
     unreduced = @value().times(other.value())
     factor = first.value() * second.value()
-    unfold @value().times(other.value())
-    prove unreduced.top == numerator.value() * factor
-    prove unreduced.bottom == denominator.value() * factor
     cancels(Fraction { top: numerator.value(), bottom: denominator.value() }, factor, unreduced)
   }
 

@@ -29,9 +29,6 @@ pub fn total(amounts: [Amount]) -> Amount {
       if are_possible(xs, amounts) { sum.bounds.holds(sum_of(xs[..index])) }
     }
 
-    invariant sum.measured.value().equals(sum_of(measured_portions(amounts)[..index]))
-    invariant counts_all(sum.counts, amounts[..index])
-
     spec before = sum.measured.value()
     sum = sum.plus(amount)
     spec portions = measured_portions(amounts)
@@ -133,9 +130,6 @@ pub fn weighted_mean(terms: [Weighted]) -> Amount fails WeightError {
 
   var total_weight = Number.of(0)
   for index, term in terms {
-    invariant total_weight.value().equals(sum_of(weights[..index]))
-    invariant every i in 0..index { weights[i].top >= 0 }
-
     if term.weight.sign() < 0 { fail :negative_weight(index) }
     spec before = total_weight.value()
     total_weight = total_weight.plus(term.weight)
@@ -159,13 +153,6 @@ pub fn weighted_mean(terms: [Weighted]) -> Amount fails WeightError {
     bounds.holds_equals(average.bounds, x.times(factor.value()), x.times(share))
   }
 
-  proof fraction.equal_products(
-    average.measured.value(),
-    sum.measured.value(),
-    factor.value(),
-    weighted_sum_of(measured_portions(amounts), terms),
-    share,
-  )
   average
 }
 

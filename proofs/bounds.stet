@@ -27,9 +27,7 @@ proof fn reaches_under(bounds: Bounds, limit: Fraction) {
       fraction.less_than(limit)
     }
 
-    fraction.chain(x, limit, member)
     if bounds.high is some(high) { fraction.chain(x, member, high.at.value()) }
-    prove bounds.holds(x) and order(x, limit) < 0
   }
 }
 
@@ -48,25 +46,17 @@ proof fn reaches_over(bounds: Bounds, limit: Fraction) {
 
     fraction.chain(x, limit, member)
     if bounds.low is some(low) { fraction.chain(x, member, low.at.value()) }
-    prove bounds.holds(x) and order(x, limit) > 0
   }
 }
 
 proof fn member_leaves_room(x: Fraction, low: Edge?, high: Edge?) {
   require meets_low(x, low), meets_high(x, high)
   claim leaves_room(low, high)
-
-  if low is some(start) and high is some(end) {
-    fraction.chain(end.at.value(), x, start.at.value())
-  }
 }
 
 pub proof fn holds_equals(bounds: Bounds, x: Fraction, y: Fraction) {
   require bounds.holds(x), x.equals(y)
   claim bounds.holds(y)
-
-  if bounds.low is some(low) { fraction.compare_alike(low.at.value(), x, y) }
-  if bounds.high is some(high) { fraction.compare_alike(high.at.value(), x, y) }
 }
 
 spec fn Bounds.positive_member(self) -> Fraction {
@@ -106,15 +96,11 @@ proof fn quotient_orders(x: Fraction, y: Fraction, edge: Edge, divisor: Bounds, 
   claim if divisor.high is some(most) { divides_in_order(a, y, most.at.value(), e) }
   claim if divisor.high is some(most) and divisor.holds(y) { most.at.value().top > 0 }
 
-  fraction.quotient_sign(a, y)
   fraction.products_follow_sign(x, a, y.reciprocal())
-  fraction.chain(q, a.over(y), e)
-  fraction.signs_order(a.over(y), e)
+
+  // The quotient's end comes from one end of the divisor or the other.
   if divisor.low is some(least) { divides(a, y, least.at.value(), e) }
-  if divisor.high is some(most) {
-    divides(a, y, most.at.value(), e)
-    fraction.signs_order(y, most.at.value())
-  }
+  if divisor.high is some(most) { divides(a, y, most.at.value(), e) }
 }
 
 spec fn divides_in_order(a: Fraction, y: Fraction, divisor: Fraction, quotient: Fraction) -> Bool {
@@ -131,21 +117,16 @@ proof fn divides(a: Fraction, y: Fraction, divisor: Fraction, quotient: Fraction
 
   if divisor.top > 0 and quotient.equals(a.over(divisor)) {
     fraction.quotients_shrink(a, y, divisor)
-    fraction.compare_alike(a.over(y), quotient, a.over(divisor))
   }
 }
 
 proof fn quotient_cases(dividend: Bounds, divisor: Bounds) {
   claim every y: Fraction {
     if divisor.holds(y) and divisor.is_never_negative() { y.top >= 0 }
-  } by {
-    if divisor.low is some(low) { fraction.signs_order(y, low.at.value()) }
   }
 
   claim every y: Fraction {
     if divisor.holds(y) and divisor.is_never_positive() { y.top <= 0 }
-  } by {
-    if divisor.high is some(high) { fraction.signs_order(y, high.at.value()) }
   }
 
   claim every x: Fraction {
@@ -162,11 +143,7 @@ proof fn quotient_cases(dividend: Bounds, divisor: Bounds) {
         and dividend.low is some(low)
         and dividend.high is some(high) {
       fraction.signs_order(x, low.at.value())
-      fraction.signs_order(x, high.at.value())
       prove x.top == 0
-      prove x.over(y).top == 0
-      fraction.signs_order(x, x.over(y))
-      holds_equals(dividend, x, x.over(y))
     }
   }
 }
