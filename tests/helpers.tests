@@ -13,3 +13,9 @@ pub fn interval(bounds: Bounds) -> Text {
 
 // Reads readings that are separated by spaces.
 pub fn amounts(text: Str) -> List<Amount> { text.words().map(word => readings.parse(word)) }
+
+// Returns what follows a label in a report, or none unless exactly one line has that label.
+pub fn report_line(report: Str, label: Str) -> Text? {
+  [line] = report.lines().filter(line => line.starts_with(label)) else return none
+  copy line.trim_prefix(label).trim()
+}

@@ -40,6 +40,32 @@ test "rounding is marked, and leaves the verdict alone" {
     """
 }
 
+test "every line but the verdict is rounded to the digits that were asked for" {
+  options = ReportOptions { limit: number("2.3581"), stand_ins: [:half_limit], digits: 2 }
+  expect report(total(amounts("1.234 ≤1.124")), options) == """
+    Result:   more than 1.2 and less than 2.4
+    Measured: about 1.2
+    Unknown:  at least 0 and less than 1.2
+    Inputs:   1 measured, 1 too low, 0 too high
+    Verdict:  under the limit of 2.3581
+    Assumed:  stand-in about 1.8 (too low as half the limit, too high as the limit)
+    """
+}
+
+test "bounds that are narrower than the digits still aren't shown as one number" {
+  options = ReportOptions { stand_ins: copy readings.Convention.all, digits: 2 }
+  expect report(total(amounts("1 <1e-20")), options) == """
+    Result:   at least 1 and less than 1.1
+    Measured: 1
+    Unknown:  at least 0 and less than 0.00000000000000000001
+    Inputs:   1 measured, 1 too low, 0 too high
+    Assumed:  stand-in 1 (too low as 0, too high as the limit)
+    Assumed:  stand-in about 1 (too low as half the limit, too high as the limit)
+    Assumed:  stand-in about 1 (too low as the limit over √2, too high as the limit)
+    Assumed:  stand-in about 1 (too low as the limit, too high as the limit)
+    """
+}
+
 test "bounds are rounded outward" {
   sum = total(amounts("1.239 ≤1.002"))
   expect sum.bounds.describe(3) == "more than 1.23 and less than 2.25"
