@@ -5,6 +5,7 @@ part number_text
 import big { Integer }
 import decimal
 import ./fraction { Fraction, cancels, chain, order, whole }
+import ./gcd { greatest_divisor }
 
 // Always in lowest terms, so that == compares values.
 pub type Number { numerator: Integer, denominator: Integer }
@@ -53,11 +54,11 @@ pub fn Number.negated(self) -> Number {
 pub fn Number.plus(self, other: Number) -> Number {
   claim result.value().equals(@value().plus(other.value()))
 
-  shared = common_factor(@denominator, other.denominator)
+  shared = greatest_divisor(@denominator, other.denominator)
   own_rest = without_factor(@denominator, shared)
   other_rest = without_factor(other.denominator, shared)
   sum = @numerator.mul(other_rest).add(other.numerator.mul(own_rest))
-  excess = common_factor(sum, shared)
+  excess = greatest_divisor(sum, shared)
   numerator = without_factor(sum, excess)
   other_part = without_factor(other.denominator, excess)
   denominator = own_rest.mul(other_part)
@@ -73,8 +74,8 @@ pub fn Number.plus(self, other: Number) -> Number {
 pub fn Number.times(self, other: Number) -> Number {
   claim result.value().equals(@value().times(other.value()))
 
-  first = common_factor(@numerator, other.denominator)
-  second = common_factor(other.numerator, @denominator)
+  first = greatest_divisor(@numerator, other.denominator)
+  second = greatest_divisor(other.numerator, @denominator)
   numerator = without_factor(@numerator, first).mul(without_factor(other.numerator, second))
   denominator = without_factor(@denominator, second).mul(without_factor(other.denominator, first))
   proof {
@@ -107,13 +108,6 @@ pub fn Number.divided_by(self, divisor: Number) -> Number? {
 // Returns the nearest float, or none if the number is too large for one.
 pub fn Number.to_float(self) -> F64? { @numerator.divide_to_float(@denominator) }
 
-fn common_factor(a: Integer, b: Integer) -> Integer {
-  claim result.value() >= 0
-
-  a.magnitude.gcd(b.magnitude).to_integer()
-}
-
-// The library's gcd isn't proved, so this checks that the factor really is one.
 fn without_factor(n: Integer, factor: Integer) -> Integer {
   claim factor.value() != 0 and result.value() * factor.value() == n.value()
 

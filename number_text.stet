@@ -63,7 +63,7 @@ fn reduced(numerator: Integer, denominator: Integer) -> Number {
   proved require denominator.value() > 0
   claim result.value().equals(Fraction { top: numerator.value(), bottom: denominator.value() })
 
-  factor = common_factor(numerator, denominator)
+  factor = greatest_divisor(numerator, denominator)
   Number {
     numerator: without_factor(numerator, factor),
     denominator: without_factor(denominator, factor),
