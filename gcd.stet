@@ -9,6 +9,11 @@ import big { Integer, Nat }
 // bits, and then takes them all at once.
 pub fn greatest_divisor(first: Integer, second: Integer) -> Integer {
   claim result.value() == gcd(first.value(), second.value())
+  claim if result.value() > 0 {
+    first.value() % result.value() == 0 and second.value() % result.value() == 0
+  } by {
+    gcd_divides(first.value(), second.value())
+  }
 
   if small_divisor(first, second) is some(found) { return found }
 

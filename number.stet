@@ -1,17 +1,26 @@
 // Exact fractions of any size. With floats, 0.1 + 0.2 would be over a limit of 0.3.
 
-part number_text
+part number_text, proofs/number
 
 import big { Integer }
 import decimal
 import ./fraction { Fraction, cancels, chain, order, whole }
-import ./gcd { greatest_divisor }
+import ./gcd { Pair, bezout, cofactors, gcd, greatest_divisor, ignores_signs, mutual_multiples }
 
 // Always in lowest terms, so that == compares values.
 pub type Number { numerator: Integer, denominator: Integer }
   claim @denominator.value() > 0
+  claim gcd(@numerator.value(), @denominator.value()) == 1
 
 pub Number is Equal
+
+pub proof fn Number.equals_by_value(self, other: Number) {
+  claim (self == other) == @value().equals(other.value())
+
+  if @value().equals(other.value()) { lowest_terms_are_unique(@value(), other.value()) }
+  @numerator.equals_by_value(other.numerator)
+  @denominator.equals_by_value(other.denominator)
+}
 
 pub spec fn Number.value(self) -> Fraction {
   Fraction { top: @numerator.value(), bottom: @denominator.value() }
@@ -46,6 +55,8 @@ pub fn Number.compare(self, other: Number) -> Int {
 pub fn Number.negated(self) -> Number {
   claim result.value() == @value().negated()
 
+  proof ignores_signs(@numerator.value(), @denominator.value())
+  proof ignores_signs(-@numerator.value(), @denominator.value())
   Number { numerator: @numerator.neg(), denominator: @denominator }
 }
 
@@ -59,11 +70,20 @@ pub fn Number.plus(self, other: Number) -> Number {
   other_rest = without_factor(other.denominator, shared)
   sum = @numerator.mul(other_rest).add(other.numerator.mul(own_rest))
   excess = greatest_divisor(sum, shared)
+  proof divides_in_turn(excess.value(), shared.value(), other.denominator.value())
   numerator = without_factor(sum, excess)
   other_part = without_factor(other.denominator, excess)
   denominator = own_rest.mul(other_part)
   proof {
     unreduced = @value().plus(other.value())
+    sum_is_lowest(
+      @value(),
+      other.value(),
+      own_rest.value(),
+      other_rest.value(),
+      numerator.value(),
+      other_part.value(),
+    )
     factor = shared.value() * excess.value()
     cancels(Fraction { top: numerator.value(), bottom: denominator.value() }, factor, unreduced)
   }
@@ -76,9 +96,19 @@ pub fn Number.times(self, other: Number) -> Number {
 
   first = greatest_divisor(@numerator, other.denominator)
   second = greatest_divisor(other.numerator, @denominator)
-  numerator = without_factor(@numerator, first).mul(without_factor(other.numerator, second))
-  denominator = without_factor(@denominator, second).mul(without_factor(other.denominator, first))
+  own_top = without_factor(@numerator, first)
+  own_bottom = without_factor(@denominator, second)
+  other_top = without_factor(other.numerator, second)
+  other_bottom = without_factor(other.denominator, first)
+  numerator = own_top.mul(other_top)
+  denominator = own_bottom.mul(other_bottom)
   proof {
+    product_is_lowest(
+      @value(),
+      other.value(),
+      Pair { x: own_top.value(), y: own_bottom.value() },
+      Pair { x: other_top.value(), y: other_bottom.value() },
+    )
     unreduced = @value().times(other.value())
     factor = first.value() * second.value()
     cancels(Fraction { top: numerator.value(), bottom: denominator.value() }, factor, unreduced)
@@ -94,6 +124,12 @@ pub fn Number.reciprocal(self) -> Number? {
 
   if @numerator.is_zero() { return none }
   numerator = if @numerator.negative { @denominator.neg() } else { @denominator }
+  proof {
+    coprime_flips(@numerator.value(), @denominator.value())
+    ignores_signs(@denominator.value(), @numerator.value())
+    ignores_signs(numerator.value(), @numerator.value().abs())
+  }
+
   Number { numerator, denominator: @numerator.abs() }
 }
 
@@ -109,9 +145,10 @@ pub fn Number.divided_by(self, divisor: Number) -> Number? {
 pub fn Number.to_float(self) -> F64? { @numerator.divide_to_float(@denominator) }
 
 fn without_factor(n: Integer, factor: Integer) -> Integer {
-  claim factor.value() != 0 and result.value() * factor.value() == n.value()
+  proved require factor.value() > 0 and n.value() % factor.value() == 0
+  claim result.value() * factor.value() == n.value()
 
-  division = n.div_rem_truncated(factor) else panic("a denominator's factor is never 0")
-  if not division.remainder.is_zero() { panic("a common factor leaves no remainder") }
+  if factor.to_int() == 1 { return copy n }
+  division = n.div_rem_truncated(factor) else panic("the factor is above 0")
   division.quotient
 }

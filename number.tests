@@ -78,3 +78,14 @@ test "rounding keeps significant digits, and every digit before the point" {
   expect "{ratio(1_234_567, 10).rounded(3, :half_even)}" == "123,457"
   expect "{ratio(1, 1000).rounded(1, :floor)} {Number.of(0).rounded(1, :ceiling)}" == "0.001 0"
 }
+
+test "a number is called 'about' just when digits were dropped" (units: i32, places: u8) {
+  digits: Digits = each(1, 3, 6)
+  number = Number.parse("{units}e-{places}")
+  written = "{Int(units).abs()}"
+  kept = max(Int(digits), written.size - places)
+  loses_digits = written.size > kept and not written[kept..].bytes.all(byte => byte == '0')
+
+  expect number.describe(digits).starts_with("about ") == loses_digits
+  if not loses_digits { expect Number.parse(number.describe(digits)) == number }
+}

@@ -64,10 +64,10 @@ fn reduced(numerator: Integer, denominator: Integer) -> Number {
   claim result.value().equals(Fraction { top: numerator.value(), bottom: denominator.value() })
 
   factor = greatest_divisor(numerator, denominator)
-  Number {
-    numerator: without_factor(numerator, factor),
-    denominator: without_factor(denominator, factor),
-  }
+  top = without_factor(numerator, factor)
+  bottom = without_factor(denominator, factor)
+  proof cofactors_are_coprime(numerator.value(), denominator.value(), top.value(), bottom.value())
+  Number { numerator: top, denominator: bottom }
 }
 
 // A count of significant digits.
@@ -98,7 +98,7 @@ pub fn Number.describe(self, digits: Digits = default_digits) -> Text {
 fn Number.leading_exponent(self) -> Int {
   if @numerator.is_zero() { return 0 }
   guess = @numerator.magnitude.decimal().size - @denominator.decimal().size
-  magnitude = Number { numerator: @numerator.abs(), denominator: @denominator }
+  magnitude = if @numerator.negative { @negated() } else { self }
   if magnitude.compare(shifted(Integer.from_int(1), guess)) < 0 { guess - 1 } else { guess }
 }
 

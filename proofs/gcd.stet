@@ -116,3 +116,10 @@ proof fn agrees_with_int(a: Int, b: Int) {
     mutual_multiples(found, g, found / g, a / found * sum.x + b / found * sum.y)
   }
 }
+
+proof fn gcd_divides(a: Int, b: Int) {
+  claim if gcd(a, b) > 0 { a % gcd(a, b) == 0 and b % gcd(a, b) == 0 }
+
+  rest = cofactors(a, b)
+  prove a == gcd(a, b) * rest.x and b == gcd(a, b) * rest.y
+}
