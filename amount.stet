@@ -31,6 +31,7 @@ pub type Amount {
   pub readonly counts: Counts,
   stand_ins: List<Number?>,  // one for each convention, or empty if the amount is exact
 }
+  claim @stand_ins.size == if @bounds.is_exact() { 0 } else { Convention.all.size }
 
 pub Amount is Equal
 
@@ -114,7 +115,21 @@ pub fn Amount.zero() -> Amount {
 }
 
 // The portion that wasn't measured. Adding the measured portion to it gives the bounds.
-pub fn Amount.unknown(self) -> Bounds { @bounds.plus(Bounds.exactly(@measured.negated())) }
+pub fn Amount.unknown(self) -> Bounds {
+  claim every x: Fraction { result.holds(x) == @bounds.holds(x.plus(@measured.value())) } by {
+    if @bounds.low is some(end) and result.low is some(rest) {
+      fraction.moves_across(x, @measured.value(), end.at.value())
+      fraction.compare_alike(x, rest.at.value(), end.at.value().minus(@measured.value()))
+    }
+
+    if @bounds.high is some(end) and result.high is some(rest) {
+      fraction.moves_across(x, @measured.value(), end.at.value())
+      fraction.compare_alike(x, rest.at.value(), end.at.value().minus(@measured.value()))
+    }
+  }
+
+  @bounds.plus(Bounds.exactly(@measured.negated()))
+}
 
 // Scales the amount, as for a dilution, a weight or a change of units. The factor may be negative.
 pub fn Amount.times(self, factor: Number) -> Amount {
@@ -158,6 +173,14 @@ pub fn Amount.divided_by(self, divisor: Amount) -> Amount? {
           ratio.bounds.holds(x.over(y))
         }
       }
+    }
+  }
+
+  claim if result is some(ratio) {
+    if divisor.bounds.is_exact() and divisor.bounds.low is some(only) {
+      ratio.measured.value().equals(@measured.value().over(only.at.value()))
+    } else {
+      ratio.measured.value() == whole(0)
     }
   }
 

@@ -35,6 +35,19 @@ pub fn Bounds.exactly(value: Number) -> Bounds {
 
 // Returns the value, if only one is possible.
 pub fn Bounds.exact(self) -> Number? {
+  claim (result is not none) == @is_exact()
+  claim if result is some(value) {
+    every x: Fraction { @holds(x) == x.equals(value.value()) }
+  }
+
+  claim if result is none {
+    any x: Fraction {
+      any y: Fraction { @holds(x) and @holds(y) and order(x, y) < 0 }
+    }
+  } by {
+    holds_two(self)
+  }
+
   low = try @low
   high = try @high
   if high.at.compare(low.at) == 0 { low.at } else { none }
@@ -317,6 +330,10 @@ table verdict_for(may_be_under: Bool, may_be_at: Bool, may_be_over: Bool) -> Ver
 // The claims above are written in terms of these definitions, which are never compiled.
 
 pub spec fn Bounds.holds(self, x: Fraction) -> Bool { meets_low(x, @low) and meets_high(x, @high) }
+
+pub spec fn Bounds.is_exact(self) -> Bool {
+  @low is some(low) and @high is some(high) and high.at.value().equals(low.at.value())
+}
 
 pub spec fn meets_low(x: Fraction, low: Edge?) -> Bool {
   edge = low else return true

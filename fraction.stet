@@ -25,6 +25,8 @@ pub spec fn Fraction.plus(self, other: Fraction) -> Fraction {
   Fraction { top: @top * other.bottom + other.top * @bottom, bottom: @bottom * other.bottom }
 }
 
+pub spec fn Fraction.minus(self, other: Fraction) -> Fraction { @plus(other.negated()) }
+
 pub spec fn Fraction.times(self, other: Fraction) -> Fraction {
   opaque
 
@@ -98,6 +100,17 @@ pub proof fn sums_keep_order(x: Fraction, y: Fraction, a: Fraction, b: Fraction)
 
   // Each term has the sign of one comparison.
   prove first.sign() == order(x, a) and second.sign() == order(y, b)
+}
+
+// A term can be moved to the other side of a comparison.
+pub proof fn moves_across(x: Fraction, y: Fraction, z: Fraction) {
+  claim order(x.plus(y), z) == order(x, z.minus(y))
+  claim order(y.plus(x), z) == order(x, z.minus(y))
+
+  sum = x.plus(y)
+  rest = z.minus(y)
+  prove sum == y.plus(x)
+  prove sum.top * z.bottom - z.top * sum.bottom == x.top * rest.bottom - rest.top * x.bottom
 }
 
 // Multiplying keeps the order, reverses it or collapses it, by the factor's sign.

@@ -14,6 +14,18 @@ pub spec fn Bounds.member(self) -> Fraction {
   }
 }
 
+proof fn holds_two(bounds: Bounds) {
+  require not bounds.is_exact()
+
+  claim any x: Fraction {
+    any y: Fraction { bounds.holds(x) and bounds.holds(y) and order(x, y) < 0 }
+  }
+
+  y = bounds.member()
+  prove if bounds.low is some(low) { order(y, low.at.value()) > 0 } by { unfold bounds.member() 1 }
+  reaches_under(bounds, y)
+}
+
 proof fn reaches_under(bounds: Bounds, limit: Fraction) {
   require if bounds.low is some(low) { order(limit, low.at.value()) > 0 }
 
