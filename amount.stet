@@ -1,6 +1,6 @@
 // A reading, or a result that was computed from readings.
 
-import ./bounds { Bounds, Edge, Verdict }
+import ./bounds { Bounds, Edge, Verdict, is_possible_product, is_possible_sum }
 import ./fraction { Fraction, order, whole }
 import ./number { Number }
 import ./reading { Reading, ReadingError, Scale }
@@ -108,7 +108,8 @@ internal fn Amount.from_parts(
 
 // The total of no readings, to start a running total from.
 pub fn Amount.zero() -> Amount {
-  claim result.bounds.holds(whole(0)) and result.measured.value() == whole(0)
+  claim every x: Fraction { result.bounds.holds(x) == x.equals(whole(0)) }
+  claim result.measured.value() == whole(0)
   claim result.counts == Counts {}
 
   exactly(Number.of(0), Counts {})
@@ -137,6 +138,10 @@ pub fn Amount.times(self, factor: Number) -> Amount {
     if @bounds.holds(x) { result.bounds.holds(x.times(factor.value())) }
   }
 
+  claim every z: Fraction {
+    if result.bounds.holds(z) { is_possible_product(z, @bounds, factor.value()) }
+  }
+
   claim result.measured.value().equals(@measured.value().times(factor.value()))
   claim result.counts == @counts
 
@@ -150,6 +155,10 @@ pub fn Amount.plus(self, other: Amount) -> Amount {
     every y: Fraction {
       if @bounds.holds(x) and other.bounds.holds(y) { result.bounds.holds(x.plus(y)) }
     }
+  }
+
+  claim every z: Fraction {
+    if result.bounds.holds(z) { is_possible_sum(z, @bounds, other.bounds) }
   }
 
   claim result.measured.value().equals(@measured.value().plus(other.measured.value()))

@@ -1,12 +1,14 @@
 // The values that something could have: a range whose ends are each open, closed or missing.
 
-part proofs/bounds
+part proofs/bounds, proofs/tight
 
 import ./fraction { Fraction, order }
 import ./number { Digits, Number, default_digits }
 
 // One end of a range. A closed end is itself a possible value.
 pub data Edge { at: Number, is_closed: Bool }
+
+internal type Side = low | high
 
 // An end that's none means that there's no bound on that side.
 pub type Bounds { pub readonly low: Edge?, pub readonly high: Edge? }
@@ -68,6 +70,12 @@ pub fn Bounds.plus(self, other: Bounds) -> Bounds {
     }
   }
 
+  claim every z: Fraction {
+    if result.holds(z) { is_possible_sum(z, self, other) }
+  } by {
+    if result.holds(z) { sum_is_reached(self, other, result, z) }
+  }
+
   low = edge_sum(@low, other.low)
   high = edge_sum(@high, other.high)
   proof member_leaves_room(@member().plus(other.member()), low, high)
@@ -96,6 +104,21 @@ fn edge_sum(first: Edge?, second: Edge?) -> Edge? {
 pub fn Bounds.times(self, factor: Number) -> Bounds {
   claim every x: Fraction {
     if @holds(x) { result.holds(x.times(factor.value())) }
+  }
+
+  claim every z: Fraction {
+    if result.holds(z) { is_possible_product(z, self, factor.value()) }
+  } by {
+    if factor.value().top == 0 {
+      product = @member().times(factor.value())
+      prove result.holds(product)
+      fraction.chain(product, factor.value(), z)
+    } else {
+      x = z.over(factor.value())
+      fraction.division_is_undone(z, factor.value())
+      if result.holds(z) { holds_equals(result, z, x.times(factor.value())) }
+      prove if result.holds(z) { @holds(x) }
+    }
   }
 
   if factor.sign() == 0 { return Bounds.exactly(factor) }
@@ -331,6 +354,16 @@ table verdict_for(may_be_under: Bool, may_be_at: Bool, may_be_over: Bool) -> Ver
 
 pub spec fn Bounds.holds(self, x: Fraction) -> Bool { meets_low(x, @low) and meets_high(x, @high) }
 
+pub spec fn is_possible_sum(z: Fraction, first: Bounds, second: Bounds) -> Bool {
+  any x: Fraction {
+    any y: Fraction { first.holds(x) and second.holds(y) and x.plus(y).equals(z) }
+  }
+}
+
+pub spec fn is_possible_product(z: Fraction, bounds: Bounds, factor: Fraction) -> Bool {
+  any x: Fraction { bounds.holds(x) and x.times(factor).equals(z) }
+}
+
 pub spec fn Bounds.is_exact(self) -> Bool {
   @low is some(low) and @high is some(high) and high.at.value().equals(low.at.value())
 }
@@ -343,6 +376,15 @@ pub spec fn meets_low(x: Fraction, low: Edge?) -> Bool {
 pub spec fn meets_high(x: Fraction, high: Edge?) -> Bool {
   edge = high else return true
   if edge.is_closed { order(x, edge.at.value()) <= 0 } else { order(x, edge.at.value()) < 0 }
+}
+
+internal spec fn meets(side: Side, x: Fraction, end: Edge?) -> Bool {
+  if side is :low { meets_low(x, end) } else { meets_high(x, end) }
+}
+
+// Is 1 if a is further out than b on this side, 0 if they're equal, and otherwise -1.
+internal spec fn outward(side: Side, a: Fraction, b: Fraction) -> Int {
+  if side is :low { order(b, a) } else { order(a, b) }
 }
 
 pub spec fn leaves_room(low: Edge?, high: Edge?) -> Bool {

@@ -127,6 +127,11 @@ pub proof fn products_follow_sign(x: Fraction, a: Fraction, factor: Fraction) {
   prove gap.sign() == order(x, a)
 }
 
+pub proof fn division_is_undone(z: Fraction, divisor: Fraction) {
+  require divisor.top != 0
+  claim z.over(divisor).times(divisor).equals(z)
+}
+
 // Equal fractions compare alike with any other.
 pub proof fn compare_alike(x: Fraction, a: Fraction, b: Fraction) {
   require a.equals(b)

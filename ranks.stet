@@ -5,10 +5,8 @@
 
 part proofs/ranks
 
-import ./bounds { Bounds, Edge, meets_high, meets_low }
+import ./bounds { Bounds, Edge, Side, meets, meets_high, meets_low, outward }
 import ./fraction { Fraction, order }
-
-type Side = low | high
 
 // Returns the bounds of the two middle values, which are the same one if the list's size is odd.
 pub fn middle(all: [Bounds]) -> (Bounds, Bounds) {

@@ -1,18 +1,9 @@
 part of ranks
 
-// Is 1 if a is further out than b on this side, 0 if they're equal, and otherwise -1.
-spec fn outward(side: Side, a: Fraction, b: Fraction) -> Int {
-  if side is :low { order(b, a) } else { order(a, b) }
-}
-
 spec fn is_further(side: Side, first: Edge?, second: Edge?) -> Bool {
   b = second else return false
   a = first else return true
   outward(side, a.at.value(), b.at.value()) > -Int(a.is_closed and not b.is_closed)
-}
-
-spec fn meets(side: Side, x: Fraction, end: Edge?) -> Bool {
-  if side is :low { meets_low(x, end) } else { meets_high(x, end) }
 }
 
 proof fn ends_hold(all: [Bounds], low: Edge?, high: Edge?, rank: Int) {
