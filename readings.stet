@@ -3,7 +3,7 @@
 
 pub module
 
-part median, report, totals
+part median, report, totals, proofs/totals
 
 import ./amount
 import ./bounds

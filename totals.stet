@@ -20,17 +20,28 @@ pub fn total(amounts: [Amount]) -> Amount {
     if are_possible(xs, amounts) { result.bounds.holds(sum_of(xs)) }
   }
 
+  claim every z: Fraction {
+    if result.bounds.holds(z) { is_possible_total(z, amounts) }
+  }
+
   claim result.measured.value().equals(sum_of(measured_portions(amounts)))
   claim counts_all(result.counts, amounts)
 
   var sum = Amount.zero()
+  proof total_starts(sum.bounds, amounts[..0])
   for index, amount in amounts {
     invariant every xs: List<Fraction> {
       if are_possible(xs, amounts) { sum.bounds.holds(sum_of(xs[..index])) }
     }
 
+    invariant every z: Fraction {
+      if sum.bounds.holds(z) { is_possible_total(z, amounts[..index]) }
+    }
+
     spec before = sum.measured.value()
+    spec earlier = sum.bounds
     sum = sum.plus(amount)
+    proof total_grows(earlier, sum.bounds, amounts, index)
     spec portions = measured_portions(amounts)
     proof fraction.equal_sums(
       sum.measured.value(),
@@ -56,6 +67,16 @@ pub fn mean(amounts: [Amount]) -> Amount? {
   }
 
   claim if result is some(average) {
+    every z: Fraction {
+      if average.bounds.holds(z) {
+        any xs: List<Fraction> {
+          are_possible(xs, amounts) and sum_of(xs).times(share).equals(z)
+        }
+      }
+    }
+  }
+
+  claim if result is some(average) {
     average.measured.value().equals(sum_of(measured_portions(amounts)).times(share))
   }
 
@@ -63,6 +84,7 @@ pub fn mean(amounts: [Amount]) -> Amount? {
 
   sum = total(amounts)
   average = sum.times(try Number.of(amounts.size).reciprocal())
+  proof total_scales(sum.bounds, average.bounds, amounts, share)
   proof fraction.equal_products(
     average.measured.value(),
     sum.measured.value(),
@@ -81,22 +103,33 @@ pub fn weighted_total(terms: [Weighted]) -> Amount {
     if are_possible(xs, amounts) { result.bounds.holds(weighted_sum_of(xs, terms)) }
   }
 
+  claim every z: Fraction {
+    if result.bounds.holds(z) { is_possible_weighted_total(z, terms) }
+  }
+
   claim result.measured.value().equals(weighted_sum_of(measured_portions(amounts), terms))
   claim counts_all(result.counts, amounts)
 
   spec portions = measured_portions(amounts)
   var sum = Amount.zero()
+  proof weighted_total_starts(sum.bounds, terms)
   for index, term in terms {
     invariant every xs: List<Fraction> {
       if are_possible(xs, amounts) { sum.bounds.holds(weighted_sum_of(xs[..index], terms)) }
+    }
+
+    invariant every z: Fraction {
+      if sum.bounds.holds(z) { is_possible_so_far(z, terms, index) }
     }
 
     invariant sum.measured.value().equals(weighted_sum_of(portions[..index], terms))
     invariant counts_all(sum.counts, amounts[..index])
 
     spec before = sum.measured.value()
+    spec earlier = sum.bounds
     scaled = term.amount.times(term.weight)
     sum = sum.plus(scaled)
+    proof weighted_total_grows(earlier, scaled.bounds, sum.bounds, terms, index)
     proof fraction.equal_sums(
       sum.measured.value(),
       before,
@@ -119,6 +152,16 @@ pub fn weighted_mean(terms: [Weighted]) -> Amount fails WeightError {
   claim if succeeds {
     every xs: List<Fraction> {
       if are_possible(xs, amounts) { result.bounds.holds(weighted_sum_of(xs, terms).times(share)) }
+    }
+  }
+
+  claim if succeeds {
+    every z: Fraction {
+      if result.bounds.holds(z) {
+        any xs: List<Fraction> {
+          are_possible(xs, amounts) and weighted_sum_of(xs, terms).times(share).equals(z)
+        }
+      }
     }
   }
 
@@ -146,6 +189,7 @@ pub fn weighted_mean(terms: [Weighted]) -> Amount fails WeightError {
   factor = total_weight.reciprocal() else fail :no_weight
   sum = weighted_total(terms)
   average = sum.times(factor)
+  proof weighted_total_scales(sum.bounds, average.bounds, terms, factor.value(), share)
   prove every x: Fraction {
     if sum.bounds.holds(x) { average.bounds.holds(x.times(share)) }
   } by {
@@ -161,6 +205,16 @@ pub fn weighted_mean(terms: [Weighted]) -> Amount fails WeightError {
 // Whether xs could be the true values of the amounts.
 pub spec fn are_possible(xs: [Fraction], amounts: [Amount]) -> Bool {
   xs.size == amounts.size and every i in 0..xs.size { amounts[i].bounds.holds(xs[i]) }
+}
+
+pub spec fn is_possible_total(z: Fraction, amounts: [Amount]) -> Bool {
+  any xs: List<Fraction> { are_possible(xs, amounts) and sum_of(xs).equals(z) }
+}
+
+pub spec fn is_possible_weighted_total(z: Fraction, terms: [Weighted]) -> Bool {
+  any xs: List<Fraction> {
+    are_possible(xs, amounts_of(terms)) and weighted_sum_of(xs, terms).equals(z)
+  }
 }
 
 pub spec fn sum_of(xs: [Fraction]) -> Fraction {
