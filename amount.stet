@@ -1,6 +1,8 @@
 // A reading, or a result that was computed from readings.
 
-import ./bounds { Bounds, Edge, Verdict, is_possible_product, is_possible_sum }
+import ./bounds {
+  Bounds, Edge, Verdict, is_possible_product, is_possible_sum, lies_among_quotients,
+}
 import ./fraction { Fraction, order, whole }
 import ./number { Number }
 import ./reading { Reading, ReadingError, Scale }
@@ -182,6 +184,12 @@ pub fn Amount.divided_by(self, divisor: Amount) -> Amount? {
           ratio.bounds.holds(x.over(y))
         }
       }
+    }
+  }
+
+  claim if result is some(ratio) {
+    every z: Fraction {
+      if ratio.bounds.holds(z) { lies_among_quotients(z, @bounds, divisor.bounds) }
     }
   }
 

@@ -1,6 +1,6 @@
 // The values that something could have: a range whose ends are each open, closed or missing.
 
-part proofs/bounds, proofs/tight
+part proofs/bounds, proofs/tight, proofs/tight_ratios
 
 import ./fraction { Fraction, order }
 import ./number { Digits, Number, default_digits }
@@ -163,12 +163,27 @@ pub fn Bounds.divided_by(self, divisor: Bounds) -> Bounds? {
     quotient_cases(self, divisor)
   }
 
+  claim if result is some(quotient) {
+    every z: Fraction {
+      if quotient.holds(z) { lies_among_quotients(z, self, divisor) }
+    }
+  }
+
   if divisor.is_only_zero() { return none }
-  if @is_only_zero() { return self }
+  if @is_only_zero() {
+    proof zero_is_reached(self, divisor)
+    return self
+  }
+
   if divisor.is_never_negative() { return @over_positive(divisor) }
-  if divisor.is_never_positive() { return @negated().over_positive(divisor.negated()) }
+  if divisor.is_never_positive() {
+    (top, bottom) = (@negated(), divisor.negated())
+    proof negations_reach_alike(self, divisor, top, bottom)
+    return top.over_positive(bottom)
+  }
 
   // The divisor comes as close to 0 as you like, from both sides.
+  proof everything_is_reached(self, divisor)
   Bounds { low: none, high: none }
 }
 
@@ -196,6 +211,15 @@ fn Bounds.over_positive(self, divisor: Bounds) -> Bounds {
   claim every x: Fraction {
     every y: Fraction {
       if @holds(x) and divisor.holds(y) and y.top > 0 { result.holds(x.over(y)) }
+    }
+  }
+
+  claim every z: Fraction {
+    if result.holds(z) { lies_among_quotients(z, self, divisor) }
+  } by {
+    if result.holds(z) {
+      quotient_is_reached(:low, z, self, divisor, result.low)
+      quotient_is_reached(:high, z, self, divisor, result.high)
     }
   }
 
@@ -362,6 +386,20 @@ pub spec fn is_possible_sum(z: Fraction, first: Bounds, second: Bounds) -> Bool 
 
 pub spec fn is_possible_product(z: Fraction, bounds: Bounds, factor: Fraction) -> Bool {
   any x: Fraction { bounds.holds(x) and x.times(factor).equals(z) }
+}
+
+// Whether some possible quotient is at most z, and some is at least z. That's all that a verdict
+// needs. z itself may be impossible, as 0 is for 1 over a divisor on either side of 0.
+pub spec fn lies_among_quotients(z: Fraction, dividend: Bounds, divisor: Bounds) -> Bool {
+  quotient_reaches(:low, z, dividend, divisor) and quotient_reaches(:high, z, dividend, divisor)
+}
+
+spec fn quotient_reaches(side: Side, z: Fraction, dividend: Bounds, divisor: Bounds) -> Bool {
+  any x: Fraction {
+    any y: Fraction {
+      dividend.holds(x) and divisor.holds(y) and y.top != 0 and outward(side, x.over(y), z) >= 0
+    }
+  }
 }
 
 pub spec fn Bounds.is_exact(self) -> Bool {

@@ -132,6 +132,33 @@ pub proof fn division_is_undone(z: Fraction, divisor: Fraction) {
   claim z.over(divisor).times(divisor).equals(z)
 }
 
+// A divisor can be moved to the other side of a comparison, which it reverses if it's negative.
+pub proof fn divisor_moves_across(x: Fraction, divisor: Fraction, z: Fraction) {
+  require divisor.top != 0
+  claim order(x.over(divisor), z)
+    == if divisor.top > 0 { order(x, z.times(divisor)) } else { -order(x, z.times(divisor)) }
+
+  division_is_undone(x, divisor)
+  products_follow_sign(x.over(divisor), z, divisor)
+  compare_alike(z.times(divisor), x.over(divisor).times(divisor), x)
+}
+
+// x / y and z compare as x / z and y do, or the other way if y and z differ in sign.
+pub proof fn divisors_swap(x: Fraction, y: Fraction, z: Fraction) {
+  require y.top != 0, z.top != 0
+  claim order(x.over(y), z)
+    == if (y.top > 0) == (z.top > 0) { order(x.over(z), y) } else { -order(x.over(z), y) }
+
+  divisor_moves_across(x, y, z)
+  divisor_moves_across(x, z, y)
+  prove y.times(z) == z.times(y)
+}
+
+pub proof fn quotient_sign(x: Fraction, y: Fraction) {
+  require y.top != 0
+  claim x.over(y).top.sign() == if y.top > 0 { x.top.sign() } else { -x.top.sign() }
+}
+
 // Equal fractions compare alike with any other.
 pub proof fn compare_alike(x: Fraction, a: Fraction, b: Fraction) {
   require a.equals(b)
