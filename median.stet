@@ -19,6 +19,12 @@ pub fn median(amounts: [Amount]) -> Amount? {
     }
   }
 
+  claim if result is some(found) {
+    every z: Fraction {
+      if found.bounds.holds(z) { lies_among_medians(z, amounts) }
+    }
+  }
+
   if amounts.is_empty() { return none }
   all = amounts.map(each => each.bounds)
   prove every xs: List<Fraction> {
@@ -28,7 +34,10 @@ pub fn median(amounts: [Amount]) -> Amount? {
   (lower, upper) = ranks.middle(all)
   measured = measured_portion(lower, amounts).plus(measured_portion(upper, amounts))
   counts = total_counts(amounts)
-  Amount.from_parts(lower.plus(upper).times(half()), measured.times(half()), counts, convention => {
+  sum = lower.plus(upper)
+  average = sum.times(half())
+  proof median_is_reached(amounts, lower, upper, sum, average)
+  Amount.from_parts(average, measured.times(half()), counts, convention => {
     substituted_median(amounts, convention)
   })
 }
@@ -72,4 +81,21 @@ fn half() -> Number {
 // Whether a and b would be in the middle if xs were sorted.
 pub spec fn are_middle(a: Fraction, b: Fraction, xs: [Fraction]) -> Bool {
   ranks.has_rank(a, xs, (xs.size - 1) / 2) and ranks.has_rank(b, xs, xs.size / 2)
+}
+
+// Whether some possible median is at most z, and some is at least z.
+pub spec fn lies_among_medians(z: Fraction, amounts: [Amount]) -> Bool {
+  median_reaches(:low, z, amounts) and median_reaches(:high, z, amounts)
+}
+
+spec fn median_reaches(side: bounds.Side, z: Fraction, amounts: [Amount]) -> Bool {
+  any xs: List<Fraction> {
+    any a: Fraction {
+      any b: Fraction {
+        are_possible(xs, amounts)
+          and are_middle(a, b, xs)
+          and bounds.outward(side, a.plus(b).over(whole(2)), z) >= 0
+      }
+    }
+  }
 }

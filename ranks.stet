@@ -3,7 +3,7 @@
 // When a value rises, the value at each rank rises or stays where it is. So that value is lowest
 // when all are at their low ends, and highest when all are at their high ends.
 
-part proofs/ranks
+part proofs/ranks, proofs/tight_ranks
 
 import ./bounds { Bounds, Edge, Side, meets, meets_high, meets_low, outward }
 import ./fraction { Fraction, order }
@@ -18,6 +18,19 @@ pub fn middle(all: [Bounds]) -> (Bounds, Bounds) {
         (if has_rank(x, xs, (xs.size - 1) / 2) { result.0.holds(x) })
           and (if has_rank(x, xs, xs.size / 2) { result.1.holds(x) })
       }
+    }
+  }
+
+  // The same true values take both middle values as far out as any two that the bounds hold.
+  claim every side: Side {
+    every a: Fraction {
+      every b: Fraction {
+        if result.0.holds(a) and result.1.holds(b) { middle_reaches(side, a, b, all) }
+      }
+    }
+  } by {
+    if result.0.holds(a) and result.1.holds(b) {
+      middle_is_reached(side, a, b, all, result.0.end(side), result.1.end(side))
     }
   }
 
@@ -39,47 +52,50 @@ fn joined(low: Edge?, high: Edge?) -> Bounds {
 fn middle_ends(ends: [Edge?], side: Side) -> (Edge?, Edge?) {
   require not ends.is_empty()
 
-  claim ends.count(end => is_further(side, end, result.0)) <= (ends.size - 1) / 2
-  claim ends.count(end => is_further(side, end, result.1)) <= ends.size / 2
+  claim end_has_rank(side, result.0, ends, (ends.size - 1) / 2)
+  claim end_has_rank(side, result.1, ends, ends.size / 2)
 
   var sorted = copy ends
-  sorted.sort_with((a, b) => reaches_further(side, a, b))
+  sorted.sort_with((a, b) => compare_reach(side, a, b) > 0)
   outer = sorted[(ends.size - 1) / 2]
   inner = sorted[ends.size / 2]
 
   // The sort's own claims need a comparison that's proved to return, and one that multiplies big
   // numbers may run out of memory. So the claims above rest on this check.
-  if count_further(ends, side, outer) > (ends.size - 1) / 2
-      or count_further(ends, side, inner) > ends.size / 2 {
+  if not is_at_rank(side, outer, ends, (ends.size - 1) / 2)
+      or not is_at_rank(side, inner, ends, ends.size / 2) {
     panic("the ends were sorted")
   }
 
   (outer, inner)
 }
 
-fn count_further(ends: [Edge?], side: Side, than: Edge?) -> Int {
-  claim result == ends.count(end => is_further(side, end, than))
+fn is_at_rank(side: Side, found: Edge?, ends: [Edge?], rank: Int) -> Bool {
+  claim result == end_has_rank(side, found, ends, rank)
 
-  var count = 0
+  var further = 0, as_far = 0
   for end in ends {
-    if reaches_further(side, end, than) { count += 1 }
+    comparison = compare_reach(side, end, found)
+    if comparison > 0 { further += 1 }
+    if comparison >= 0 { as_far += 1 }
   }
 
-  count
+  further <= rank < as_far
 }
 
-// A missing end reaches furthest. At the same number, a closed end reaches further than an open
-// one.
-fn reaches_further(side: Side, first: Edge?, second: Edge?) -> Bool {
-  claim result == is_further(side, first, second)
+// Is above 0 if the first end reaches further. A missing end reaches furthest. At the same number,
+// a closed end reaches further than an open one.
+fn compare_reach(side: Side, first: Edge?, second: Edge?) -> Int {
+  claim (result > 0) == is_further(side, first, second)
+  claim (result < 0) == is_further(side, second, first)
 
-  b = second else return false
-  a = first else return true
+  b = second else return -Int(first is not none)
+  a = first else return 1
   comparison = a.at.compare(b.at)
-  if comparison == 0 { return a.is_closed and not b.is_closed }
+  if comparison == 0 { return Int(a.is_closed) - Int(b.is_closed) }
   match side {
-    :low => comparison < 0
-    :high => comparison > 0
+    :low => -comparison
+    :high => comparison
   }
 }
 
@@ -93,4 +109,18 @@ pub spec fn hold_each(all: [Bounds], xs: [Fraction]) -> Bool {
 pub spec fn has_rank(x: Fraction, xs: [Fraction], rank: Int) -> Bool {
   xs.count(each => order(each, x) <= 0) > rank
     and xs.count(each => order(each, x) >= 0) >= xs.size - rank
+}
+
+pub spec fn middle_reaches(side: Side, a: Fraction, b: Fraction, all: [Bounds]) -> Bool {
+  any xs: List<Fraction> {
+    any x: Fraction {
+      any y: Fraction {
+        hold_each(all, xs)
+          and has_rank(x, xs, (xs.size - 1) / 2)
+          and has_rank(y, xs, xs.size / 2)
+          and outward(side, x, a) >= 0
+          and outward(side, y, b) >= 0
+      }
+    }
+  }
 }

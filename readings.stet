@@ -3,7 +3,7 @@
 
 pub module
 
-part median, report, totals, proofs/totals
+part median, report, totals, proofs/median, proofs/totals
 
 import ./amount
 import ./bounds

@@ -6,6 +6,12 @@ spec fn is_further(side: Side, first: Edge?, second: Edge?) -> Bool {
   outward(side, a.at.value(), b.at.value()) > -Int(a.is_closed and not b.is_closed)
 }
 
+// Whether `found` would be at this index if the ends were sorted with the furthest first.
+spec fn end_has_rank(side: Side, found: Edge?, ends: [Edge?], rank: Int) -> Bool {
+  ends.count(end => is_further(side, end, found)) <= rank
+    and ends.count(end => not is_further(side, found, end)) > rank
+}
+
 proof fn ends_hold(all: [Bounds], low: Edge?, high: Edge?, rank: Int) {
   require all.map(each => each.low).count(end => is_further(:low, end, low)) <= rank
   require all.map(each => each.high).count(end => is_further(:high, end, high)) < all.size - rank
