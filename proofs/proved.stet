@@ -1,0 +1,134 @@
+// Why a statement is true throughout a result's bounds exactly when it's true of every possible
+// result.
+
+part of proved
+
+spec fn is_true_within(statement: Verdict, within: Bounds, limit: Number) -> Bool {
+  opaque
+
+  every z: Fraction {
+    if within.holds(z) { is_true_of(statement, z, limit) }
+  }
+}
+
+proof fn bounds_decide(subject: Amount, limit: Number, statement: Verdict) {
+  claim if subject.verdict(limit) returns verdict {
+    says(verdict, statement) == is_true_within(statement, subject.bounds, limit)
+  }
+}
+
+// Values compare with the limit in the same order as they do with each other.
+proof fn neighbors_agree(limit: Fraction) {
+  claim every x: Fraction {
+    every z: Fraction {
+      (if order(x, z) <= 0 { order(x, limit) <= order(z, limit) })
+        and (if order(x, z) >= 0 { order(x, limit) >= order(z, limit) })
+    }
+  } by {
+    fraction.chain(x, z, limit)
+  }
+}
+
+proof fn product_decides(
+  scaled: Bounds,
+  input: Bounds,
+  factor: Fraction,
+  limit: Number,
+  statement: Verdict,
+) {
+  require every x: Fraction {
+    if input.holds(x) { scaled.holds(x.times(factor)) }
+  }
+
+  require every z: Fraction {
+    if scaled.holds(z) { bounds.is_possible_product(z, input, factor) }
+  }
+
+  claim is_true_within(statement, scaled, limit) == every x: Fraction {
+    if input.holds(x) { is_true_of(statement, x.times(factor), limit) }
+  }
+
+  neighbors_agree(limit.value())
+}
+
+proof fn sum_decides(
+  sum: Bounds,
+  first: Bounds,
+  second: Bounds,
+  limit: Number,
+  statement: Verdict,
+) {
+  require every x: Fraction {
+    every y: Fraction {
+      if first.holds(x) and second.holds(y) { sum.holds(x.plus(y)) }
+    }
+  }
+
+  require every z: Fraction {
+    if sum.holds(z) { bounds.is_possible_sum(z, first, second) }
+  }
+
+  claim is_true_within(statement, sum, limit) == every x: Fraction {
+    every y: Fraction {
+      if first.holds(x) and second.holds(y) { is_true_of(statement, x.plus(y), limit) }
+    }
+  }
+
+  neighbors_agree(limit.value())
+}
+
+proof fn median_decides(found: Bounds, amounts: [Amount], limit: Number, statement: Verdict) {
+  require every xs: List<Fraction> {
+    every a: Fraction {
+      every b: Fraction {
+        if are_possible(xs, amounts) and are_middle(a, b, xs) {
+          found.holds(a.plus(b).over(whole(2)))
+        }
+      }
+    }
+  }
+
+  require every z: Fraction {
+    if found.holds(z) { readings.lies_among_medians(z, amounts) }
+  }
+
+  claim is_true_within(statement, found, limit) == every xs: List<Fraction> {
+    every a: Fraction {
+      every b: Fraction {
+        if are_possible(xs, amounts) and are_middle(a, b, xs) {
+          is_true_of(statement, a.plus(b).over(whole(2)), limit)
+        }
+      }
+    }
+  }
+
+  neighbors_agree(limit.value())
+}
+
+proof fn ratio_decides(
+  ratio: Bounds,
+  dividend: Bounds,
+  divisor: Bounds,
+  limit: Number,
+  statement: Verdict,
+) {
+  require every x: Fraction {
+    every y: Fraction {
+      if dividend.holds(x) and divisor.holds(y) and y.top != 0 { ratio.holds(x.over(y)) }
+    }
+  }
+
+  require every z: Fraction {
+    if ratio.holds(z) { bounds.lies_among_quotients(z, dividend, divisor) }
+  }
+
+  claim is_true_within(statement, ratio, limit) == every x: Fraction {
+    every y: Fraction {
+      if dividend.holds(x) and divisor.holds(y) and y.top != 0 {
+        is_true_of(statement, x.over(y), limit)
+      }
+    }
+  }
+
+  neighbors_agree(limit.value())
+}

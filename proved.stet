@@ -1,0 +1,166 @@
+// The spec's rule on verdicts, from a calculation's inputs to what its user is told. None of these
+// claims mentions the result's bounds.
+//
+// Each says that the verdict makes a statement, such as "over" or "at or under", exactly when that
+// statement is true whatever the inputs' true values are.
+
+part proofs/proved
+
+import ./amount { Amount, could_be }
+import ./bounds { Bounds, Verdict }
+import ./fraction { Fraction, order, whole }
+import ./number { Number }
+import ./reading { Reading, Scale }
+import ./readings { Weighted, amounts_of, are_middle, are_possible, sum_of, weighted_sum_of }
+
+// Whether the verdict says this much or more. So "under" also says "at or under".
+spec fn says(verdict: Verdict, statement: Verdict) -> Bool {
+  (not verdict.may_be_under or statement.allows(-1))
+    and (not verdict.may_be_at or statement.allows(0))
+    and (not verdict.may_be_over or statement.allows(1))
+}
+
+spec fn is_true_of(statement: Verdict, x: Fraction, limit: Number) -> Bool {
+  statement.allows(order(x, limit.value()))
+}
+
+pub proof fn verdict_on_reading(reading: Reading, scale: Scale, limit: Number, statement: Verdict) {
+  claim if Amount.of(reading, scale) returns found and found.verdict(limit) returns verdict {
+    says(verdict, statement) == every x: Fraction {
+      if could_be(reading, scale, x) { is_true_of(statement, x, limit) }
+    }
+  }
+}
+
+pub proof fn verdict_on_scaling(input: Amount, factor: Number, limit: Number, statement: Verdict) {
+  claim if input.times(factor) returns scaled and scaled.verdict(limit) returns verdict {
+    says(verdict, statement) == every x: Fraction {
+      if input.bounds.holds(x) { is_true_of(statement, x.times(factor.value()), limit) }
+    }
+  }
+
+  if input.times(factor) returns scaled {
+    bounds_decide(scaled, limit, statement)
+    product_decides(scaled.bounds, input.bounds, factor.value(), limit, statement)
+  }
+}
+
+pub proof fn verdict_on_sum(first: Amount, second: Amount, limit: Number, statement: Verdict) {
+  claim if first.plus(second) returns sum and sum.verdict(limit) returns verdict {
+    says(verdict, statement) == every x: Fraction {
+      every y: Fraction {
+        if first.bounds.holds(x) and second.bounds.holds(y) {
+          is_true_of(statement, x.plus(y), limit)
+        }
+      }
+    }
+  }
+
+  if first.plus(second) returns sum {
+    bounds_decide(sum, limit, statement)
+    sum_decides(sum.bounds, first.bounds, second.bounds, limit, statement)
+  }
+}
+
+pub proof fn verdict_on_total(amounts: [Amount], limit: Number, statement: Verdict) {
+  claim if readings.total(amounts) returns sum and sum.verdict(limit) returns verdict {
+    says(verdict, statement) == every xs: List<Fraction> {
+      if are_possible(xs, amounts) { is_true_of(statement, sum_of(xs), limit) }
+    }
+  }
+
+  if readings.total(amounts) returns sum {
+    bounds_decide(sum, limit, statement)
+    neighbors_agree(limit.value())
+  }
+}
+
+pub proof fn verdict_on_mean(amounts: [Amount], limit: Number, statement: Verdict) {
+  claim if readings.mean(amounts) returns some(average) and average.verdict(limit) returns verdict {
+    says(verdict, statement) == every xs: List<Fraction> {
+      if are_possible(xs, amounts) {
+        is_true_of(statement, sum_of(xs).over(whole(amounts.size)), limit)
+      }
+    }
+  }
+
+  if readings.mean(amounts) returns some(average) {
+    bounds_decide(average, limit, statement)
+    neighbors_agree(limit.value())
+  }
+}
+
+pub proof fn verdict_on_weighted_total(terms: [Weighted], limit: Number, statement: Verdict) {
+  claim if readings.weighted_total(terms) returns sum and sum.verdict(limit) returns verdict {
+    says(verdict, statement) == every xs: List<Fraction> {
+      if are_possible(xs, amounts_of(terms)) {
+        is_true_of(statement, weighted_sum_of(xs, terms), limit)
+      }
+    }
+  }
+
+  if readings.weighted_total(terms) returns sum {
+    bounds_decide(sum, limit, statement)
+    neighbors_agree(limit.value())
+  }
+}
+
+pub proof fn verdict_on_weighted_mean(terms: [Weighted], limit: Number, statement: Verdict) {
+  spec weight = sum_of(terms.map(term => term.weight.value()))
+
+  claim if readings.weighted_mean(terms) returns average
+      and average.verdict(limit) returns verdict {
+    says(verdict, statement) == every xs: List<Fraction> {
+      if are_possible(xs, amounts_of(terms)) {
+        is_true_of(statement, weighted_sum_of(xs, terms).over(weight), limit)
+      }
+    }
+  }
+
+  if readings.weighted_mean(terms) returns average {
+    bounds_decide(average, limit, statement)
+    neighbors_agree(limit.value())
+  }
+}
+
+pub proof fn verdict_on_median(amounts: [Amount], limit: Number, statement: Verdict) {
+  claim if readings.median(amounts) returns some(found) and found.verdict(limit) returns verdict {
+    says(verdict, statement) == every xs: List<Fraction> {
+      every a: Fraction {
+        every b: Fraction {
+          if are_possible(xs, amounts) and are_middle(a, b, xs) {
+            is_true_of(statement, a.plus(b).over(whole(2)), limit)
+          }
+        }
+      }
+    }
+  }
+
+  if readings.median(amounts) returns some(found) {
+    bounds_decide(found, limit, statement)
+    median_decides(found.bounds, amounts, limit, statement)
+  }
+}
+
+pub proof fn verdict_on_ratio(
+  dividend: Amount,
+  divisor: Amount,
+  limit: Number,
+  statement: Verdict,
+) {
+  claim if dividend.divided_by(divisor) returns some(ratio)
+      and ratio.verdict(limit) returns verdict {
+    says(verdict, statement) == every x: Fraction {
+      every y: Fraction {
+        if dividend.bounds.holds(x) and divisor.bounds.holds(y) and y.top != 0 {
+          is_true_of(statement, x.over(y), limit)
+        }
+      }
+    }
+  }
+
+  if dividend.divided_by(divisor) returns some(ratio) {
+    bounds_decide(ratio, limit, statement)
+    ratio_decides(ratio.bounds, dividend.bounds, divisor.bounds, limit, statement)
+  }
+}
