@@ -69,6 +69,19 @@ pub fn Amount.of(reading: Reading, scale: Scale = :non_negative) -> Amount fails
 }
 
 fn goes_below_zero(reading: Reading) -> Bool {
+  claim result == match reading {
+    :measured(_) | :less_than(_) | :at_most(_) => every x: Fraction {
+      not could_be(reading, :non_negative, x)
+    }
+    :more_than(limit) | :at_least(limit) => order(limit.value(), whole(0)) < 0
+  } by {
+    match reading {
+      :measured(value) => prove could_be(reading, :non_negative, value.value()) == not result
+      :less_than(_) | :at_most(_) => prove could_be(reading, :non_negative, whole(0)) == not result
+      else => {}
+    }
+  }
+
   match reading {
     :less_than(limit) => limit.sign() <= 0
     :measured(value) | :at_most(value) | :more_than(value) | :at_least(value) => value.sign() < 0

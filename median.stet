@@ -54,6 +54,14 @@ fn substituted_median(amounts: [Amount], convention: Convention) -> Number? {
 // Returns how much was measured of a middle value that has these bounds. If they're the bounds of
 // some inputs, it has their measured portion. Otherwise it's not known which input it is.
 fn measured_portion(middle: Bounds, amounts: [Amount]) -> Number {
+  claim if middle.is_exact() { middle.holds(result.value()) }
+
+  // A portion that isn't 0 was measured of the middle value, whichever input that is.
+  claim if not middle.is_exact() and result.value() != whole(0) {
+    amounts.any(each => each.bounds == middle)
+      and amounts.all(each => each.bounds != middle or each.measured == result)
+  }
+
   if middle.exact() is some(value) { return value }
   portions = amounts.filter_map(each => if each.bounds == middle { each.measured } else { none })
   if portions.first() is some(first) and portions.all(each => each == first) {

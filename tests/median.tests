@@ -39,3 +39,20 @@ test "a median of totals keeps the middle one's measured portion" {
 }
 
 expect median([]) is none
+
+test "inputs with the same bounds only lend a measured portion that they share" {
+  partly_measured = total(amounts("1 >2"))
+  unmeasured = readings.parse(">3")
+  expect partly_measured.bounds == unmeasured.bounds
+
+  expect median_of([partly_measured, partly_measured, partly_measured]).measured == number("1")
+  expect median_of([partly_measured, partly_measured, unmeasured]).measured == number("0")
+  expect median_of([unmeasured, partly_measured, partly_measured]).measured == number("0")
+}
+
+test "a middle value's bounds match an input's, however each was worked out" {
+  sixth = readings.Number.fraction(1, 6) else panic("6 isn't 0")
+  scaled = total(amounts("9 <3")).times(sixth)
+  added = total(amounts("0.75 0.75 <0.25 <0.25"))
+  expect median_of([scaled, added]).measured == number("1.5")
+}
