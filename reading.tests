@@ -52,3 +52,15 @@ test "no text causes a panic" (text: Text, pieces: List<u8>) {
   alphabet = ["<", ">", "=", "≤", "-", "+", "0", "1", "500", ",", ".", "e", " "]
   _ = Reading.parse(pieces.map(piece => alphabet[Int(piece) % alphabet.size]).join("")) catch _ {}
 }
+
+fn refusal(text: Str) -> Text {
+  _ = Reading.parse(text, Instrument { max_digits: 3 }) catch error { return "{error}" }
+  "accepted"
+}
+
+test refusal {
+  "trace" => "expected a reading such as 1.25, <0.5 or >2,000"
+  "1e3"   => "written out, the number has more digits than max_digits (3)"
+  "ND"    => "the reading gives no limit, so the instrument needs a detection_limit"
+  "TNTC"  => "the reading gives no limit, so the instrument needs an upper_limit"
+}
