@@ -6,6 +6,10 @@
   it's refused until the caller says that the scale is signed, and then "<0.5" has no lower bound.
 - **What is 5 divided by "<0.5", which might be 0?** It's taken to be more than 10: a ratio stands for
   the quotients that exist. Only a divisor that is exactly 0 is refused.
+- **Does rule 2 have to hold through a ratio of a ratio?** 1 over a signed "<1" is below 0 or above 1,
+  but bounds can't have a gap, so it's "any value". Its own verdicts are right. But 1 over that is
+  undecided against a limit of 1, though every true value is under it. Deciding it would need bounds
+  that are several ranges. The same doubt applies to an amount that's used twice (see README.md).
 - **Is a result that equals the limit over or under it?** Neither. It's "at" the limit, and "≤0.5" is
   "at or under" 0.5, so that the caller can apply whichever rule their regulation has.
 - **What is the measured portion of a median?** A middle value counts as measured if it's known

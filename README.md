@@ -84,17 +84,32 @@ ratios are slower, since their exact denominators grow: 20,000 took ten seconds.
 - A reading's bounds hold exactly the values that it could stand for.
 - Whatever the true values are, their scaled value, sum, mean, weighted total, weighted mean, median
   and ratio lie within the result's bounds. Rounding bounds never leaves a value out.
-- A verdict is true of every value within the bounds, so no stand-in can sway it. It leaves an
-  outcome open only if some value within the bounds has that outcome.
+- Those bounds are no wider than they have to be. A scaled value, sum, total or mean could be each
+  value within them. A median or a ratio could be as low, and as high, as each value within them.
+- The verdict on a reading, or on any one of those calculations, says "over", "at or under" and so on
+  exactly when that's true whatever its inputs' true values are. So no stand-in can sway it.
+  proved.stet states this for each calculation.
 - Every calculation counts each input once, as its own kind.
 - A reading beyond a limit has a measured portion of 0. That of a scaled value, total or mean is the
-  same calculation on its inputs' measured portions.
+  same calculation on its inputs' measured portions. That of a ratio is the dividend's over an exact
+  divisor, and otherwise 0.
+- `unknown()` holds exactly the values that, added to the measured portion, are within the bounds.
+- `exact()` gives a value when the bounds hold just that one, and none when they hold more.
+- A `Number` is always in lowest terms, and two are `==` exactly when their values are equal.
 
-Those proofs are about calls that return. They rest on two things that are checked on every call,
-and would panic if they were wrong: that a fraction is reduced by a true common factor, and that a
-median's sort found the middle.
+Where those proofs stop:
+- They're about calls that return, and rely on the claims of the `big` library.
+- They take each input of a calculation to be any value within its bounds, whatever the others are.
+  So a verdict is still true, but may be undecided needlessly, if you use an amount twice, or divide
+  by something that came from a ratio whose own divisor could be on either side of 0.
+- That a median's sort found the middle is checked on every call, which would panic if it hadn't.
+  Both of the claims on a median's bounds rest on that check.
 
 ## What's only tested
-- That bounds are no wider than they have to be, against a model that tries possible true values.
-- Reading text, and the wording of reports, including how stand-ins are marked.
-- The values of stand-ins, `unknown()`, and the measured portion of a median or a ratio.
+- Reading text, against examples and a grammar.
+- What a report prints: the words of the verdict and its limit, the words for bounds, "about", how
+  close the rounding is, and how stand-ins are marked.
+- The values of stand-ins, against the same calculations on plain numbers.
+- A median's measured portion. The step that finds it for one middle value is proved to give that
+  value if it's exact, and otherwise 0 or the portion that all inputs with its bounds share.
+- That all of an exact result counts as measured.

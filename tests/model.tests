@@ -1,6 +1,6 @@
 // Checks verdicts against a model that knows nothing of bounds. It tries possible true values for
 // each reading, does the plain calculation on them, and sees whether the answers agree. The proofs
-// say that bounds are never too narrow, and this shows that they aren't too wide either.
+// say the same of every input, and this would catch a slip in the definitions that they use.
 
 import readings { Amount, Counts, Instrument, Number, Verdict, Weighted }
 
