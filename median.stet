@@ -36,6 +36,7 @@ pub fn median(amounts: [Amount]) -> Amount? {
   counts = total_counts(amounts)
   sum = lower.plus(upper)
   average = sum.times(half())
+  proof median_is_held(amounts, lower, upper, sum, average)
   proof median_is_reached(amounts, lower, upper, sum, average)
   Amount.from_parts(average, measured.times(half()), counts, convention => {
     substituted_median(amounts, convention)

@@ -1,6 +1,46 @@
-// Why a median's bounds are no wider than they have to be.
+// Why a median's bounds hold every possible median, and are no wider than they have to be.
 
 part of readings
+
+proof fn median_is_held(
+  amounts: [Amount],
+  lower: Bounds,
+  upper: Bounds,
+  sum: Bounds,
+  average: Bounds,
+) {
+  require every xs: List<Fraction> {
+    every x: Fraction {
+      if are_possible(xs, amounts) and ranks.has_rank(x, xs, (xs.size - 1) / 2) { lower.holds(x) }
+    }
+  }
+
+  require every xs: List<Fraction> {
+    every x: Fraction {
+      if are_possible(xs, amounts) and ranks.has_rank(x, xs, xs.size / 2) { upper.holds(x) }
+    }
+  }
+
+  require every a: Fraction {
+    every b: Fraction {
+      if lower.holds(a) and upper.holds(b) { sum.holds(a.plus(b)) }
+    }
+  }
+
+  require every s: Fraction {
+    if sum.holds(s) { average.holds(s.over(whole(2))) }
+  }
+
+  claim every xs: List<Fraction> {
+    every a: Fraction {
+      every b: Fraction {
+        if are_possible(xs, amounts) and are_middle(a, b, xs) {
+          average.holds(a.plus(b).over(whole(2)))
+        }
+      }
+    }
+  }
+}
 
 proof fn median_is_reached(
   amounts: [Amount],
