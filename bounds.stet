@@ -111,13 +111,11 @@ pub fn Bounds.times(self, factor: Number) -> Bounds {
   } by {
     if factor.value().top == 0 {
       product = @member().times(factor.value())
-      prove result.holds(product)
       fraction.chain(product, factor.value(), z)
     } else {
       x = z.over(factor.value())
       fraction.division_is_undone(z, factor.value())
       if result.holds(z) { holds_equals(result, z, x.times(factor.value())) }
-      prove if result.holds(z) { @holds(x) }
     }
   }
 
@@ -343,6 +341,7 @@ pub fn Bounds.verdict(self, limit: Number) -> Verdict {
   claim every x: Fraction {
     if @holds(x) { result.allows(order(x, limit.value())) }
   } by {
+    // Each end lies between x and any limit that's beyond it.
     if @low is some(low) { fraction.chain(x, low.at.value(), limit.value()) }
     if @high is some(high) { fraction.chain(x, high.at.value(), limit.value()) }
   }

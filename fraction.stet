@@ -92,11 +92,8 @@ pub proof fn sums_keep_order(x: Fraction, y: Fraction, a: Fraction, b: Fraction)
     order(x.plus(y), a.plus(b)) == max(order(x, a), order(y, b))
   }
 
-  left = x.plus(y)
-  right = a.plus(b)
   first = (x.top * a.bottom - a.top * x.bottom) * (y.bottom * b.bottom)
   second = (y.top * b.bottom - b.top * y.bottom) * (x.bottom * a.bottom)
-  prove left.top * right.bottom - right.top * left.bottom == first + second
 
   // Each term has the sign of one comparison.
   prove first.sign() == order(x, a) and second.sign() == order(y, b)
@@ -106,11 +103,6 @@ pub proof fn sums_keep_order(x: Fraction, y: Fraction, a: Fraction, b: Fraction)
 pub proof fn moves_across(x: Fraction, y: Fraction, z: Fraction) {
   claim order(x.plus(y), z) == order(x, z.minus(y))
   claim order(y.plus(x), z) == order(x, z.minus(y))
-
-  sum = x.plus(y)
-  rest = z.minus(y)
-  prove sum == y.plus(x)
-  prove sum.top * z.bottom - z.top * sum.bottom == x.top * rest.bottom - rest.top * x.bottom
 }
 
 // Multiplying keeps the order, reverses it or collapses it, by the factor's sign.
@@ -123,8 +115,6 @@ pub proof fn products_follow_sign(x: Fraction, a: Fraction, factor: Fraction) {
   gap = x.top * a.bottom - a.top * x.bottom
   stretch = factor.top * factor.bottom
   prove left.top * right.bottom - right.top * left.bottom == gap * stretch
-
-  prove gap.sign() == order(x, a)
 }
 
 pub proof fn division_is_undone(z: Fraction, divisor: Fraction) {
@@ -137,10 +127,6 @@ pub proof fn divisor_moves_across(x: Fraction, divisor: Fraction, z: Fraction) {
   require divisor.top != 0
   claim order(x.over(divisor), z)
     == if divisor.top > 0 { order(x, z.times(divisor)) } else { -order(x, z.times(divisor)) }
-
-  division_is_undone(x, divisor)
-  products_follow_sign(x.over(divisor), z, divisor)
-  compare_alike(z.times(divisor), x.over(divisor).times(divisor), x)
 }
 
 // x / y and z compare as x / z and y do, or the other way if y and z differ in sign.
@@ -148,10 +134,6 @@ pub proof fn divisors_swap(x: Fraction, y: Fraction, z: Fraction) {
   require y.top != 0, z.top != 0
   claim order(x.over(y), z)
     == if (y.top > 0) == (z.top > 0) { order(x.over(z), y) } else { -order(x.over(z), y) }
-
-  divisor_moves_across(x, y, z)
-  divisor_moves_across(x, z, y)
-  prove y.times(z) == z.times(y)
 }
 
 pub proof fn quotient_sign(x: Fraction, y: Fraction) {

@@ -20,6 +20,7 @@ pub fn greatest_divisor(first: Integer, second: Integer) -> Integer {
   var a = first.abs(), b = second.abs()
   proof ignores_signs(first.value(), second.value())
   while not b.is_zero() {
+    // Either kind of step keeps the gcd.
     invariant gcd(a.value(), b.value()) == gcd(first.value(), second.value())
 
     if small_divisor(a, b) is some(found) { return found }
@@ -72,6 +73,7 @@ fn leading_steps(a: Nat, b: Nat) -> Steps? {
   var x = leading_bits(a, shift), y = leading_bits(b, shift)
   var first = Combination { of_a: 1, of_b: 0 }, second = Combination { of_a: 0, of_b: 1 }
   while y > 0 {
+    // Each step only changes the determinant's sign.
     invariant Steps { first, second }.can_be_undone()
 
     quotient = x / y

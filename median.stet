@@ -27,9 +27,6 @@ pub fn median(amounts: [Amount]) -> Amount? {
 
   if amounts.is_empty() { return none }
   all = amounts.map(each => each.bounds)
-  prove every xs: List<Fraction> {
-    if are_possible(xs, amounts) { ranks.hold_each(all, xs) }
-  }
 
   (lower, upper) = ranks.middle(all)
   measured = measured_portion(lower, amounts).plus(measured_portion(upper, amounts))

@@ -56,7 +56,6 @@ pub fn Number.negated(self) -> Number {
   claim result.value() == @value().negated()
 
   proof ignores_signs(@numerator.value(), @denominator.value())
-  proof ignores_signs(-@numerator.value(), @denominator.value())
   Number { numerator: @numerator.neg(), denominator: @denominator }
 }
 
@@ -70,7 +69,6 @@ pub fn Number.plus(self, other: Number) -> Number {
   other_rest = without_factor(other.denominator, shared)
   sum = @numerator.mul(other_rest).add(other.numerator.mul(own_rest))
   excess = greatest_divisor(sum, shared)
-  proof divides_in_turn(excess.value(), shared.value(), other.denominator.value())
   numerator = without_factor(sum, excess)
   other_part = without_factor(other.denominator, excess)
   denominator = own_rest.mul(other_part)

@@ -40,7 +40,6 @@ pub proof fn verdict_on_scaling(input: Amount, factor: Number, limit: Number, st
   }
 
   if input.times(factor) returns scaled {
-    bounds_decide(scaled, limit, statement)
     product_decides(scaled.bounds, input.bounds, factor.value(), limit, statement)
   }
 }
@@ -57,7 +56,6 @@ pub proof fn verdict_on_sum(first: Amount, second: Amount, limit: Number, statem
   }
 
   if first.plus(second) returns sum {
-    bounds_decide(sum, limit, statement)
     sum_decides(sum.bounds, first.bounds, second.bounds, limit, statement)
   }
 }
@@ -137,7 +135,6 @@ pub proof fn verdict_on_median(amounts: [Amount], limit: Number, statement: Verd
   }
 
   if readings.median(amounts) returns some(found) {
-    bounds_decide(found, limit, statement)
     median_decides(found.bounds, amounts, limit, statement)
   }
 }
@@ -160,7 +157,6 @@ pub proof fn verdict_on_ratio(
   }
 
   if dividend.divided_by(divisor) returns some(ratio) {
-    bounds_decide(ratio, limit, statement)
     ratio_decides(ratio.bounds, dividend.bounds, divisor.bounds, limit, statement)
   }
 }

@@ -118,6 +118,7 @@ pub fn weighted_total(terms: [Weighted]) -> Amount {
       if are_possible(xs, amounts) { sum.bounds.holds(weighted_sum_of(xs[..index], terms)) }
     }
 
+    // The bounds so far hold nothing that the terms so far couldn't add up to.
     invariant every z: Fraction {
       if sum.bounds.holds(z) { is_possible_so_far(z, terms, index) }
     }

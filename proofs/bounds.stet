@@ -22,7 +22,6 @@ proof fn holds_two(bounds: Bounds) {
   }
 
   y = bounds.member()
-  prove if bounds.low is some(low) { order(y, low.at.value()) > 0 } by { unfold bounds.member() 1 }
   reaches_under(bounds, y)
 }
 
@@ -57,7 +56,6 @@ proof fn reaches_over(bounds: Bounds, limit: Fraction) {
     }
 
     fraction.chain(x, limit, member)
-    if bounds.low is some(low) { fraction.chain(x, member, low.at.value()) }
   }
 }
 

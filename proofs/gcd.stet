@@ -109,17 +109,10 @@ proof fn agrees_with_int(a: Int, b: Int) {
     g = gcd(a, b)
     rest = cofactors(a, b)
     sum = bezout(a, b)
-    prove g <= max(a.abs(), b.abs())
-    prove a % g == 0 and b % g == 0
-    prove found % g == 0
-    prove a == found * (a / found) and b == found * (b / found)
     mutual_multiples(found, g, found / g, a / found * sum.x + b / found * sum.y)
   }
 }
 
 proof fn gcd_divides(a: Int, b: Int) {
   claim if gcd(a, b) > 0 { a % gcd(a, b) == 0 and b % gcd(a, b) == 0 }
-
-  rest = cofactors(a, b)
-  prove a == gcd(a, b) * rest.x and b == gcd(a, b) * rest.y
 }

@@ -117,6 +117,5 @@ proof fn average_reaches(
     fraction.sums_keep_order(x, y, a, b)
     fraction.products_follow_sign(x.plus(y), a.plus(b), whole(2).reciprocal())
     fraction.compare_alike(x.plus(y).over(whole(2)), z, a.plus(b).over(whole(2)))
-    prove if ranks.hold_each(all, xs) { are_possible(xs, amounts) }
   }
 }

@@ -2,13 +2,6 @@
 
 part of number
 
-proof fn divides_in_turn(a: Int, b: Int, c: Int) {
-  require a > 0, b > 0, b % a == 0, c % b == 0
-  claim c % a == 0
-
-  prove c == a * (b / a * (c / b))
-}
-
 proof fn coprime_by(a: Int, b: Int, x: Int, y: Int) {
   require a * x + b * y == 1
   claim gcd(a, b) == 1
@@ -20,8 +13,6 @@ proof fn coprime_by(a: Int, b: Int, x: Int, y: Int) {
 proof fn coprime_flips(a: Int, b: Int) {
   require gcd(a, b) == 1
   claim gcd(b, a) == 1
-
-  coprime_by(b, a, bezout(a, b).y, bezout(a, b).x)
 }
 
 proof fn cofactors_are_coprime(a: Int, b: Int, p: Int, q: Int) {
@@ -29,7 +20,6 @@ proof fn cofactors_are_coprime(a: Int, b: Int, p: Int, q: Int) {
   claim gcd(p, q) == 1
 
   sum = bezout(a, b)
-  prove (p * sum.x + q * sum.y) * gcd(a, b) == gcd(a, b)
   coprime_by(p, q, sum.x, sum.y)
 }
 
@@ -47,7 +37,6 @@ proof fn coprime_to_product(a: Int, b: Int, c: Int) {
 
   s = bezout(a, b)
   t = bezout(a, c)
-  prove (a * s.x + b * s.y) * (a * t.x + c * t.y) == 1
   coprime_by(a, b * c, a * s.x * t.x + s.x * c * t.y + b * s.y * t.x, s.y * t.y)
   coprime_flips(a, b * c)
 }
@@ -57,8 +46,6 @@ proof fn coprime_to_sum(a: Int, b: Int, m: Int, times: Int) {
   require gcd(a, m) == 1, gcd(b, m) == 1
   claim gcd(a * b + times * m, m) == 1
 
-  coprime_flips(a, m)
-  coprime_flips(b, m)
   coprime_to_product(m, a, b)
   sum = bezout(a * b, m)
   coprime_by(a * b + times * m, m, sum.x, sum.y - times * sum.x)
@@ -73,8 +60,6 @@ proof fn lowest_terms_are_unique(a: Fraction, b: Fraction) {
   s = bezout(a.top, a.bottom)
   t = bezout(b.top, b.bottom)
   prove a.top * b.bottom == b.top * a.bottom
-  prove b.bottom == a.bottom * (b.top * s.x + b.bottom * s.y)
-  prove a.bottom == b.bottom * (a.top * t.x + a.bottom * t.y)
   mutual_multiples(a.bottom, b.bottom, a.top * t.x + a.bottom * t.y, b.top * s.x + b.bottom * s.y)
 }
 
@@ -112,6 +97,8 @@ proof fn sum_is_lowest(
   cofactors_are_coprime(sum, shared, numerator, shared_rest)
   prove other_part == other_rest * shared_rest
   coprime_to_product(numerator, other_rest, shared_rest)
+
+  // So it's coprime to both parts of the new denominator.
   coprime_to_product(numerator, own_rest, other_part)
 }
 
@@ -134,5 +121,6 @@ proof fn product_is_lowest(a: Fraction, b: Fraction, own: Pair, other: Pair) {
   cofactors_are_coprime(b.top, a.bottom, other.x, own.y)
   coprime_to_product(other.x, own.y, other.y)
 
+  // Both tops are coprime to the new denominator, so their product is too.
   coprime_to_product(own.y * other.y, own.x, other.x)
 }

@@ -24,8 +24,6 @@ proof fn neighbors_agree(limit: Fraction) {
       (if order(x, z) <= 0 { order(x, limit) <= order(z, limit) })
         and (if order(x, z) >= 0 { order(x, limit) >= order(z, limit) })
     }
-  } by {
-    fraction.chain(x, z, limit)
   }
 }
 

@@ -89,7 +89,6 @@ proof fn holds_between(bounds: Bounds, a: Fraction, x: Fraction, b: Fraction) {
   claim bounds.holds(x)
 
   if bounds.low is some(low) { fraction.chain(x, a, low.at.value()) }
-  if bounds.high is some(high) { fraction.chain(x, b, high.at.value()) }
 }
 
 // Moves from terms whose sum is too low to terms whose sum is too high, one term at a time.
@@ -103,17 +102,15 @@ proof fn sum_is_reached(first: Bounds, second: Bounds, sum: Bounds, z: Fraction)
   high = terms_reaching(:high, first, second, sum.high, z)
   if order(high.x.plus(low.y), z) >= 0 {
     x = z.minus(low.y)
-    fraction.moves_across(low.x, low.y, z)
-    fraction.moves_across(high.x, low.y, z)
     fraction.moves_across(x, low.y, z)
     holds_between(first, low.x, x, high.x)
-    prove x.plus(low.y).equals(z)
   } else {
     y = z.minus(high.x)
     fraction.moves_across(low.y, high.x, z)
     fraction.moves_across(high.y, high.x, z)
     fraction.moves_across(y, high.x, z)
+
+    // The first term has gone all the way, so the second makes up the rest.
     holds_between(second, low.y, y, high.y)
-    prove high.x.plus(y).equals(z)
   }
 }

@@ -19,11 +19,7 @@ proof fn counts_compare(xs: [Fraction], a: Fraction, b: Fraction) {
     count_reaching(:low, xs, a) + count_reaching(:high, xs, b) <= xs.size
   }
 
-  if xs.last() is some(last) {
-    counts_compare(xs[..xs.size - 1], a, b)
-    fraction.chain(last, a, b)
-    fraction.chain(last, b, a)
-  }
+  if xs.last() is some(last) { counts_compare(xs[..xs.size - 1], a, b) }
 }
 
 // Every list has a value at each rank, so no claim about its middle is empty.
@@ -117,10 +113,8 @@ proof fn middle_is_reached(
   claim middle_reaches(side, a, b, all)
 
   xs = all.map(each => pushed(side, each, a, b))
-  prove hold_each(all, xs)
   met_end(side, ends, xs, a, a_end)
   met_end(side, ends, xs, b, b_end)
   rank_reaches(side, xs, first, a)
   rank_reaches(side, xs, second, b)
-  prove has_rank(at_rank(xs, first), xs, first) and has_rank(at_rank(xs, second), xs, second)
 }

@@ -160,8 +160,6 @@ proof fn negations_reach_alike(dividend: Bounds, divisor: Bounds, top: Bounds, b
     } by {
       prove x.negated().negated() == x and y.negated().negated() == y
       prove x.negated().over(y.negated()) == x.over(y)
-      prove top.holds(x) == dividend.holds(x.negated())
-      prove bottom.holds(y) == divisor.holds(y.negated())
     }
   }
 }
@@ -208,8 +206,6 @@ proof fn zero_is_reached(dividend: Bounds, divisor: Bounds) {
       y = divisor.nonzero_member()
       fraction.signs_order(z, low.at.value())
       fraction.signs_order(z, high.at.value())
-      fraction.quotient_sign(z, y)
-      fraction.signs_order(z.over(y), z)
       prove outward(:low, z.over(y), z) == 0 and outward(:high, z.over(y), z) == 0
     }
   }
@@ -220,6 +216,8 @@ proof fn everything_is_reached(dividend: Bounds, divisor: Bounds) {
   require not divisor.is_never_negative(), not divisor.is_never_positive()
   claim every z: Fraction { lies_among_quotients(z, dividend, divisor) } by {
     reaches_near_zero(:low, z, dividend, divisor)
+
+    // A divisor of the other sign reaches the other side.
     reaches_near_zero(:high, z, dividend, divisor)
   }
 }
@@ -243,11 +241,8 @@ proof fn reaches_near_zero(side: Side, z: Fraction, dividend: Bounds, divisor: B
   under = divisor.signed_member(:low)
   over = divisor.signed_member(:high)
   y = if order(enough, under) < 0 { under } else if order(enough, over) > 0 { over } else { enough }
-  fraction.signs_order(enough, under)
   fraction.signs_order(enough, over)
-  fraction.signs_order(under, over)
   holds_between(divisor, under, y, over)
   fraction.divisors_swap(x, y, far)
   fraction.chain(x.over(y), far, z)
-  prove outward(side, x.over(y), z) >= 0
 }

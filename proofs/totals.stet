@@ -42,7 +42,6 @@ proof fn total_grows(earlier: Bounds, later: Bounds, amounts: [Amount], index: I
           and amounts[index].bounds.holds(y)
           and x.plus(y).equals(z) {
         fraction.equal_sums(z, x, y, sum_of(xs), y)
-        prove (xs + [y])[..index] == xs
         prove are_possible(xs + [y], amounts[..index + 1]) and sum_of(xs + [y]).equals(z)
       }
     }
@@ -74,10 +73,6 @@ proof fn same_products(z: Fraction, factor: Fraction, share: Fraction) {
   claim every x: Fraction {
     every same: Fraction {
       if same.equals(x) and x.times(factor).equals(z) { same.times(share).equals(z) }
-    }
-  } by {
-    if same.equals(x) and x.times(factor).equals(z) {
-      fraction.equal_products(z, x, factor, same, share)
     }
   }
 }
@@ -150,7 +145,6 @@ proof fn weighted_total_grows(
           and last.times(weight).equals(y)
           and x.plus(y).equals(z) {
         fraction.equal_sums(z, x, y, weighted_sum_of(xs, terms), last.times(weight))
-        prove (xs + [last])[..index] == xs
         prove are_possible(xs + [last], amounts[..index + 1])
           and weighted_sum_of(xs + [last], terms).equals(z)
       }
