@@ -1,5 +1,5 @@
-// Chains calculations on decimal readings, and checks what no claim covers: the stand-ins, and what
-// a report prints.
+// Chains calculations on decimal readings, and checks what no claim covers: the stand-ins, what a
+// report prints, and that a long chain returns.
 
 import readings { Amount, Bounds, Convention, Edge, Number, ReportOptions, Weighted, report }
 import ./helpers { number, report_line, signed }
@@ -189,5 +189,32 @@ fn check_end(printed: Edge?, actual: Edge?, outward: Int) {
   expect (printed is none) == (actual is none)
   if printed is some(shown) and actual is some(end) {
     expect shown == end or (shown.at.compare(end.at) == outward and not shown.is_closed)
+  }
+}
+
+type Calculations = List<Calculation> where 1 <= it.size <= 6
+
+// The claims on counts only cover calls that return. This goes past the largest machine integer.
+test "counts stay exact, however often a result is used again" (
+  kind: Kind,
+  calculations: Calculations,
+) {
+  var amount = Input { kind, limit: Decimal { units: 1, places: 0 } }.amount()
+  var uses = Number.of(1)
+  for round in 0..130 {
+    amount = calculate(calculations[round % calculations.size], [amount, amount])
+      else panic("no divisor is exactly 0")
+    uses = uses.plus(uses)
+  }
+
+  counts = [amount.counts.measured, amount.counts.too_low, amount.counts.too_high]
+  own = match kind {
+    :measured => 0
+    :less_than | :at_most => 1
+    :more_than | :at_least => 2
+  }
+
+  for index, count in counts {
+    expect number("{count}") == if index == own { uses } else { Number.of(0) }
   }
 }
