@@ -69,7 +69,7 @@ a total that includes it, it's counted twice, and the bounds are true but may be
 |-|-|
 | `a.bounds` | Every value it could have: `low` and `high` ends, each open, closed or missing. `exact()` gives the value if there's only one. |
 | `a.measured`, `a.unknown()` | The measured portion, and the bounds of the rest |
-| `a.counts` | How many inputs were `measured`, `too_low` and `too_high` |
+| `a.counts` | How many inputs were `measured`, `too_low` and `too_high`. Each is a `big.Nat`, with `is_zero()` and `to_u64()`. Compare all three with `Counts(measured: 2, too_low: 1)`. |
 | `a.verdict(limit)` | `:under`, `:at_or_under`, `:at`, `:at_or_over`, `:over` or `:undecided` |
 | `a.stand_in(convention)` | The result with low readings replaced by `:zero`, `:half_limit`, `:limit_over_root_two` or `:limit`, and high ones by their limit |
 | `report(a, options)` | All of that as text, to six significant `digits` by default. Bounds are rounded outward. |

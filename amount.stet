@@ -1,5 +1,6 @@
 // A reading, or a result that was computed from readings.
 
+import big { Nat }
 import ./bounds {
   Bounds, Edge, Verdict, is_possible_product, is_possible_sum, lies_among_quotients,
 }
@@ -8,10 +9,21 @@ import ./number { Number }
 import ./reading { Reading, ReadingError, Scale }
 import ./stand_in { Convention, Substitute }
 
-pub type Count = Int where it >= 0
+// A count has no limit, since it doubles each time that a calculation uses an amount twice.
+pub type Count = Nat
 
 // How many readings of each kind went into an amount.
-pub data Counts { measured: Count = 0, too_low: Count = 0, too_high: Count = 0 }
+pub data Counts { measured: Count, too_low: Count, too_high: Count }
+
+pub fn Counts.new(measured: Size = 0, too_low: Size = 0, too_high: Size = 0) -> Counts {
+  claim result.are(measured, too_low, too_high)
+
+  Counts {
+    measured: Nat.from_u64(u64(measured)),
+    too_low: Nat.from_u64(u64(too_low)),
+    too_high: Nat.from_u64(u64(too_high)),
+  }
+}
 
 pub Counts is Shown {
   fn text(self) -> Text {
@@ -21,9 +33,9 @@ pub Counts is Shown {
 
 internal fn Counts.plus(self, other: Counts) -> Counts {
   Counts {
-    measured: @measured + other.measured,
-    too_low: @too_low + other.too_low,
-    too_high: @too_high + other.too_high,
+    measured: @measured.add(other.measured),
+    too_low: @too_low.add(other.too_low),
+    too_high: @too_high.add(other.too_high),
   }
 }
 
@@ -50,17 +62,18 @@ pub fn Amount.of(reading: Reading, scale: Scale = :non_negative) -> Amount fails
 
   claim if succeeds {
     match reading {
-      :measured(value) => result.measured == value and result.counts == Counts { measured: 1 }
+      :measured(value) =>
+        result.measured == value and result.counts.are(measured: 1, too_low: 0, too_high: 0)
       :less_than(_) | :at_most(_) => result.measured.value() == whole(0)
-        and result.counts == Counts { too_low: 1 }
+        and result.counts.are(measured: 0, too_low: 1, too_high: 0)
       :more_than(_) | :at_least(_) => result.measured.value() == whole(0)
-        and result.counts == Counts { too_high: 1 }
+        and result.counts.are(measured: 0, too_low: 0, too_high: 1)
     }
   }
 
   if scale is :non_negative and goes_below_zero(reading) { fail :negative }
   match reading {
-    :measured(value) => exactly(value, Counts { measured: 1 })
+    :measured(value) => exactly(value, Counts(measured: 1))
     :less_than(limit) => too_low(Edge { at: limit, is_closed: false }, scale)
     :at_most(limit) => too_low(Edge { at: limit, is_closed: true }, scale)
     :more_than(limit) => too_high(Edge { at: limit, is_closed: false })
@@ -88,7 +101,7 @@ fn goes_below_zero(reading: Reading) -> Bool {
   }
 }
 
-fn exactly(value: Number, counts: Counts) -> Amount {
+fn exactly(value: Number, take counts: Counts) -> Amount {
   Amount { bounds: Bounds.exactly(value), measured: value, counts, stand_ins: [] }
 }
 
@@ -99,18 +112,18 @@ fn too_low(limit: Edge, scale: Scale) -> Amount {
   }
 
   bounds = Bounds.between(floor, limit) else panic("a limit under the floor was refused")
-  Amount.from_parts(bounds, Number.of(0), Counts { too_low: 1 }, each => each.below(limit.at))
+  Amount.from_parts(bounds, Number.of(0), Counts(too_low: 1), each => each.below(limit.at))
 }
 
 fn too_high(limit: Edge) -> Amount {
   bounds = Bounds.between(limit, none) else panic("one end always leaves room")
-  Amount.from_parts(bounds, Number.of(0), Counts { too_high: 1 }, _ => limit.at)
+  Amount.from_parts(bounds, Number.of(0), Counts(too_high: 1), _ => limit.at)
 }
 
 internal fn Amount.from_parts(
   take bounds: Bounds,
   take measured: Number,
-  counts: Counts,
+  take counts: Counts,
   substitute: fn(Convention) -> Number?,
 ) -> Amount {
   var stand_ins = List<Number?>()
@@ -125,9 +138,9 @@ internal fn Amount.from_parts(
 pub fn Amount.zero() -> Amount {
   claim every x: Fraction { result.bounds.holds(x) == x.equals(whole(0)) }
   claim result.measured.value() == whole(0)
-  claim result.counts == Counts {}
+  claim result.counts.are(0, 0, 0)
 
-  exactly(Number.of(0), Counts {})
+  exactly(Number.of(0), Counts())
 }
 
 // The portion that wasn't measured. Adding the measured portion to it gives the bounds.
@@ -270,8 +283,12 @@ pub spec fn could_be(reading: Reading, scale: Scale, x: Fraction) -> Bool {
   }
 }
 
+pub spec fn Counts.are(self, measured: Int, too_low: Int, too_high: Int) -> Bool {
+  @measured.value() == measured and @too_low.value() == too_low and @too_high.value() == too_high
+}
+
 pub spec fn Counts.is_sum(self, first: Counts, second: Counts) -> Bool {
-  @measured == first.measured + second.measured
-    and @too_low == first.too_low + second.too_low
-    and @too_high == first.too_high + second.too_high
+  @measured.value() == first.measured.value() + second.measured.value()
+    and @too_low.value() == first.too_low.value() + second.too_low.value()
+    and @too_high.value() == first.too_high.value() + second.too_high.value()
 }

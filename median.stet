@@ -72,7 +72,7 @@ fn measured_portion(middle: Bounds, amounts: [Amount]) -> Number {
 fn total_counts(amounts: [Amount]) -> Counts {
   claim counts_all(result, amounts)
 
-  var counts = Counts {}
+  var counts = Counts()
   for each in amounts { counts = counts.plus(each.counts) }
 
   counts

@@ -237,7 +237,7 @@ pub spec fn measured_portions(amounts: [Amount]) -> [Fraction] {
 }
 
 pub spec fn counts_all(counts: Counts, amounts: [Amount]) -> Bool {
-  counts.measured == amounts.sum(amount => amount.counts.measured)
-    and counts.too_low == amounts.sum(amount => amount.counts.too_low)
-    and counts.too_high == amounts.sum(amount => amount.counts.too_high)
+  counts.measured.value() == amounts.sum(amount => amount.counts.measured.value())
+    and counts.too_low.value() == amounts.sum(amount => amount.counts.too_low.value())
+    and counts.too_high.value() == amounts.sum(amount => amount.counts.too_high.value())
 }

@@ -9,13 +9,13 @@ test "a dilution scales the limit, and keeps its meaning" {
 
 test "a negative factor swaps the ends, but not the counts" {
   negated = parse("<0.5").times(number("-2"))
-  expect interval(negated.bounds) == "(-1, 0]" and negated.counts == Counts { too_low: 1 }
+  expect interval(negated.bounds) == "(-1, 0]" and negated.counts == Counts(too_low: 1)
   expect interval(parse(">3").times(number("-1")).bounds) == "(.., -3)"
 }
 
 test "a factor of 0 leaves nothing unknown" {
   nothing = parse(">2,000").times(number("0"))
-  expect interval(nothing.bounds) == "[0, 0]" and nothing.counts == Counts { too_high: 1 }
+  expect interval(nothing.bounds) == "[0, 0]" and nothing.counts == Counts(too_high: 1)
 }
 
 test "a sum's end is closed only if both terms' ends are" {
@@ -29,7 +29,7 @@ test "a sum keeps what was measured apart from what's unknown" {
   sum = parse("3.2").plus(parse("<0.5"))
   expect interval(sum.bounds) == "[3.2, 3.7)"
   expect sum.measured == number("3.2") and interval(sum.unknown()) == "[0, 0.5)"
-  expect sum.counts == Counts { measured: 1, too_low: 1 }
+  expect sum.counts == Counts(measured: 1, too_low: 1)
 }
 
 expect parse("0.1").plus(parse("0.2")).verdict(number("0.3")) == :at

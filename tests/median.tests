@@ -12,8 +12,7 @@ fn summary(text: Str) -> Text {
 test "a median is exact when the unknown readings can't reach the middle" {
   expect summary("<0.5 2 >2,000") == "[2, 2] with 2"
   expect summary(">2,000 3 1 2") == "[2.5, 2.5] with 2.5"
-  expect median_of(amounts("<0.5 2 >2,000")).counts
-    == Counts { measured: 1, too_low: 1, too_high: 1 }
+  expect median_of(amounts("<0.5 2 >2,000")).counts == Counts(measured: 1, too_low: 1, too_high: 1)
 }
 
 test "a high detection limit leaves the order unknown" {

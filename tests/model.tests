@@ -86,11 +86,11 @@ fn check(result: Amount?, inputs: [Input], answers: [Quotient]) {
     if amount.bounds.high is some(high) { expect substitute.value.compare(high.at) <= 0 }
   }
 
-  expect amount.counts == Counts {
+  expect amount.counts == Counts(
     measured: inputs.count(input => input.kind is :measured),
     too_low: inputs.count(input => input.kind is :less_than | :at_most),
     too_high: inputs.count(input => input.kind is :more_than | :at_least),
-  }
+  )
 }
 
 fn amounts(inputs: [Input]) -> List<Amount> { inputs.map(input => input.amount()) }

@@ -36,7 +36,7 @@ test "a ratio has a measured portion only if its divisor is known" {
 
   inverted = ratio(parse("12"), sum)
   expect inverted.measured == number("0") and interval(inverted.unknown()) == "(3, 4]"
-  expect inverted.counts == Counts { measured: 2, too_low: 1 }
+  expect inverted.counts == Counts(measured: 2, too_low: 1)
 }
 
 // This is the open question in NOTES.md. The true value is under 1, but bounds can't have a gap.

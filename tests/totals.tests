@@ -7,7 +7,7 @@ fn weighted(reading: Str, weight: Str) -> Weighted {
 
 test "a total counts each kind of input" {
   sum = total(amounts("1.2 <0.5 2 <0.25 >2,000"))
-  expect sum.counts == Counts { measured: 2, too_low: 2, too_high: 1 }
+  expect sum.counts == Counts(measured: 2, too_low: 2, too_high: 1)
   expect sum.measured == number("3.2") and interval(sum.unknown()) == "(2,000, ..)"
 }
 
@@ -23,7 +23,7 @@ test "a total of totals is the total of their readings" {
 test "a mean divides both portions, exactly" {
   average = mean(amounts("1 <0.5 1")) else panic("there are readings")
   expect interval(average.bounds) == "[2/3, 5/6)" and "{average.measured}" == "2/3"
-  expect average.counts == Counts { measured: 2, too_low: 1 }
+  expect average.counts == Counts(measured: 2, too_low: 1)
 }
 
 test "no readings have a total, but no mean" {
@@ -40,7 +40,7 @@ test "a weighted total can subtract a blank" {
 test "a weighted mean counts an input whose weight is 0" {
   average = weighted_mean([weighted("2", "3"), weighted("<1", "1"), weighted(">9", "0")])
   expect interval(average.bounds) == "[1.5, 1.75)" and average.measured == number("1.5")
-  expect average.counts == Counts { measured: 1, too_low: 1, too_high: 1 }
+  expect average.counts == Counts(measured: 1, too_low: 1, too_high: 1)
 }
 
 expect weighted_mean([weighted("1", "2"), weighted("1", "-1")]) fails :negative_weight(1)

@@ -22,9 +22,9 @@ test "a measured reading is always decided" {
 }
 
 test "a reading is counted by its kind, and its limit isn't a measurement" {
-  expect parse("2").counts == Counts { measured: 1 } and parse("2").measured == Number.of(2)
-  expect parse(each("<2", "≤2")).counts == Counts { too_low: 1 }
-  expect parse(each(">2", "≥2")).counts == Counts { too_high: 1 }
+  expect parse("2").counts == Counts(measured: 1) and parse("2").measured == Number.of(2)
+  expect parse(each("<2", "≤2")).counts == Counts(too_low: 1)
+  expect parse(each(">2", "≥2")).counts == Counts(too_high: 1)
   expect parse(each("<2", ">2")).measured == Number.of(0)
 }
 
