@@ -1,17 +1,46 @@
 // Calculations whose exact fractions grow to many thousands of digits. Each test takes seconds, and
-// runs into the limit on a test's work if a calculation does far more than it needs to.
+// runs into a test's limits if a calculation does far more work than it needs to.
 
-import readings { Amount, Number, parse, total }
-import ./helpers { number }
+import readings { Amount, Number, Weighted, mean, parse, total, weighted_mean, weighted_total }
 
-// Every divisor is different, and one dividend in five is a non-detect.
+// One reading in five is a non-detect, so that a sum's ends have different denominators.
+fn reading(index: Int) -> Amount {
+  parse(if index % 5 == 0 { "<0.5" } else { "1" })
+}
+
+// Each has a different denominator.
+fn share(index: Int) -> Number {
+  Number.fraction(1, 1_000_000 + index) else panic("the denominator isn't 0")
+}
+
 fn ratios(count: Size) -> List<Amount> {
   List.filled_by(count, index => {
-    dividend = parse(if index % 5 == 0 { "<0.5" } else { "1" })
-    dividend.divided_by(parse("{1_000_000 + index}")) else panic("the divisor isn't 0")
+    reading(index).divided_by(parse("{1_000_000 + index}")) else panic("the divisor isn't 0")
   })
 }
 
 test "a total of 50,000 ratios" {
   expect total(ratios(50_000)).bounds.describe(3) == "more than 0.039 and less than 0.044"
+}
+
+test "a mean of 50,000 ratios" {
+  expect mean(ratios(50_000))?.bounds.describe(2) == "more than 0.00000078 and less than 0.00000088"
+}
+
+test "a weighted total with 50,000 different fractions for weights" {
+  terms = List.filled_by(50_000, index => Weighted { amount: reading(index), weight: share(index) })
+  expect weighted_total(terms).bounds.describe(3) == "more than 0.039 and less than 0.044"
+}
+
+// The readings are all 0, so that the work is in adding up the weights.
+test "a weighted mean with 150,000 different fractions for weights" {
+  terms = List.filled_by(150_000, index => Weighted { amount: parse("0"), weight: share(index) })
+  expect weighted_mean(terms).bounds.exact() == Number.of(0)
+}
+
+test "a running total of 15,000 ratios" {
+  var sum = Amount.zero()
+  for ratio in ratios(15_000) { sum = sum.plus(ratio) }
+
+  expect sum.bounds.describe(3) == "more than 0.0119 and less than 0.0134"
 }
