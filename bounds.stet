@@ -52,7 +52,10 @@ pub fn Bounds.exact(self) -> Number? {
 
   low = try @low
   high = try @high
-  if high.at.compare(low.at) == 0 { low.at } else { none }
+
+  // Every calculation asks this of its result, and `compare` would multiply two long fractions.
+  proof high.at.equals_by_value(low.at)
+  if high.at == low.at { low.at } else { none }
 }
 
 pub fn Bounds.contains(self, value: Number) -> Bool {
