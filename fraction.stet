@@ -99,6 +99,14 @@ pub proof fn sums_keep_order(x: Fraction, y: Fraction, a: Fraction, b: Fraction)
   prove first.sign() == order(x, a) and second.sign() == order(y, b)
 }
 
+pub proof fn sums_regroup(a: Fraction, b: Fraction, c: Fraction) {
+  claim a.plus(b).plus(c) == a.plus(b.plus(c))
+}
+
+pub proof fn zero_adds_nothing(a: Fraction) {
+  claim a.plus(whole(0)) == a and whole(0).plus(a) == a
+}
+
 // A term can be moved to the other side of a comparison.
 pub proof fn moves_across(x: Fraction, y: Fraction, z: Fraction) {
   claim order(x.plus(y), z) == order(x, z.minus(y))

@@ -1,4 +1,7 @@
 // Totals and averages of many amounts.
+//
+// Each sum is of its two halves. The denominator of a total of ratios grows with every term, so
+// adding them one at a time would do arithmetic on a huge fraction for each.
 
 part of readings
 
@@ -27,29 +30,27 @@ pub fn total(amounts: [Amount]) -> Amount {
   claim result.measured.value().equals(sum_of(measured_portions(amounts)))
   claim counts_all(result.counts, amounts)
 
-  var sum = Amount.zero()
-  proof total_starts(sum.bounds, amounts[..0])
-  for index, amount in amounts {
-    invariant every xs: List<Fraction> {
-      if are_possible(xs, amounts) { sum.bounds.holds(sum_of(xs[..index])) }
-    }
+  decreases amounts.size
 
-    invariant every z: Fraction {
-      if sum.bounds.holds(z) { is_possible_total(z, amounts[..index]) }
-    }
+  proof short_total(amounts)
+  if amounts.is_empty() { return Amount.zero() }
+  if amounts.size == 1 { return amounts[0] }
 
-    spec before = sum.measured.value()
-    spec earlier = sum.bounds
-    sum = sum.plus(amount)
-    proof total_grows(earlier, sum.bounds, amounts, index)
-    spec portions = measured_portions(amounts)
-    proof fraction.equal_sums(
+  middle = amounts.size / 2
+  first = total(amounts[..middle])
+  second = total(amounts[middle..])
+  sum = first.plus(second)
+  proof {
+    totals_are_held(first.bounds, second.bounds, sum.bounds, amounts, middle)
+    totals_are_reached(first.bounds, second.bounds, sum.bounds, amounts, middle)
+    portions_add(
+      first.measured.value(),
+      second.measured.value(),
       sum.measured.value(),
-      before,
-      portions[index],
-      sum_of(portions[..index]),
-      portions[index],
+      amounts,
+      middle,
     )
+    counts_add(first.counts, second.counts, sum.counts, amounts, middle)
   }
 
   sum
@@ -110,34 +111,28 @@ pub fn weighted_total(terms: [Weighted]) -> Amount {
   claim result.measured.value().equals(weighted_sum_of(measured_portions(amounts), terms))
   claim counts_all(result.counts, amounts)
 
-  spec portions = measured_portions(amounts)
-  var sum = Amount.zero()
-  proof weighted_total_starts(sum.bounds, terms)
-  for index, term in terms {
-    invariant every xs: List<Fraction> {
-      if are_possible(xs, amounts) { sum.bounds.holds(weighted_sum_of(xs[..index], terms)) }
-    }
+  decreases terms.size
 
-    // The bounds so far hold nothing that the terms so far couldn't add up to.
-    invariant every z: Fraction {
-      if sum.bounds.holds(z) { is_possible_so_far(z, terms, index) }
-    }
+  proof short_weighted_total(terms)
+  if terms.is_empty() { return Amount.zero() }
+  if terms.size == 1 { return terms[0].amount.times(terms[0].weight) }
 
-    invariant sum.measured.value().equals(weighted_sum_of(portions[..index], terms))
-    invariant counts_all(sum.counts, amounts[..index])
-
-    spec before = sum.measured.value()
-    spec earlier = sum.bounds
-    scaled = term.amount.times(term.weight)
-    sum = sum.plus(scaled)
-    proof weighted_total_grows(earlier, scaled.bounds, sum.bounds, terms, index)
-    proof fraction.equal_sums(
+  middle = terms.size / 2
+  first = weighted_total(terms[..middle])
+  second = weighted_total(terms[middle..])
+  sum = first.plus(second)
+  proof {
+    amounts_split(terms, middle)
+    weighted_totals_are_held(first.bounds, second.bounds, sum.bounds, terms, middle)
+    weighted_totals_are_reached(first.bounds, second.bounds, sum.bounds, terms, middle)
+    weighted_portions_add(
+      first.measured.value(),
+      second.measured.value(),
       sum.measured.value(),
-      before,
-      scaled.measured.value(),
-      weighted_sum_of(portions[..index], terms),
-      portions[index].times(term.weight.value()),
+      terms,
+      middle,
     )
+    counts_add(first.counts, second.counts, sum.counts, amounts, middle)
   }
 
   sum
@@ -172,20 +167,11 @@ pub fn weighted_mean(terms: [Weighted]) -> Amount fails WeightError {
 
   claim if succeeds { counts_all(result.counts, amounts) }
 
-  var total_weight = Number.of(0)
-  for index, term in terms {
-    if term.weight.sign() < 0 { fail :negative_weight(index) }
-    spec before = total_weight.value()
-    total_weight = total_weight.plus(term.weight)
-    proof fraction.equal_sums(
-      total_weight.value(),
-      before,
-      weights[index],
-      sum_of(weights[..index]),
-      weights[index],
-    )
+  if terms.find_where(term => term.weight.sign() < 0) is some(index) {
+    fail :negative_weight(index)
   }
 
+  total_weight = sum_weights(terms)
   proof fraction.equal_reciprocals(total_weight.value(), sum_of(weights))
   factor = total_weight.reciprocal() else fail :no_weight
   sum = weighted_total(terms)
@@ -199,6 +185,26 @@ pub fn weighted_mean(terms: [Weighted]) -> Amount fails WeightError {
   }
 
   average
+}
+
+fn sum_weights(terms: [Weighted]) -> Number {
+  spec weights = terms.map(term => term.weight.value())
+
+  claim result.value().equals(sum_of(weights))
+  decreases terms.size
+
+  proof short_sum(weights)
+  if terms.is_empty() { return Number.of(0) }
+  if terms.size == 1 { return terms[0].weight }
+
+  middle = terms.size / 2
+  first = sum_weights(terms[..middle])
+  second = sum_weights(terms[middle..])
+  sum = first.plus(second)
+  prove terms[..middle].map(term => term.weight.value()) == weights[..middle]
+  prove terms[middle..].map(term => term.weight.value()) == weights[middle..]
+  proof sums_add(first.value(), second.value(), sum.value(), weights, middle)
+  sum
 }
 
 // The claims above are written in terms of these definitions, which are never compiled.

@@ -1,49 +1,193 @@
-// Why every value within a total's bounds is the total of some possible true values.
+// Why the totals of two halves add up to the total of the whole, and why every value within a
+// total's bounds is the total of some possible true values.
 
 part of readings
 
-proof fn total_starts(zero: Bounds, nothing: [Amount]) {
-  require nothing.is_empty(), every z: Fraction { zero.holds(z) == z.equals(whole(0)) }
-  claim every z: Fraction {
-    if zero.holds(z) { is_possible_total(z, nothing) }
-  } by {
-    xs: List<Fraction> = []
-    prove are_possible(xs, nothing) and sum_of(xs) == whole(0)
+proof fn short_sum(xs: [Fraction]) {
+  claim if xs.size == 1 { sum_of(xs) == xs[0] }
+
+  if xs.size == 1 { fraction.zero_adds_nothing(xs[0]) }
+}
+
+proof fn sum_splits(xs: [Fraction], middle: Int) {
+  require 0 <= middle <= xs.size
+  claim sum_of(xs) == sum_of(xs[..middle]).plus(sum_of(xs[middle..]))
+  decreases xs.size
+
+  if middle == xs.size {
+    fraction.zero_adds_nothing(sum_of(xs))
+  } else {
+    rest = xs[..xs.size - 1]
+    sum_splits(rest, middle)
+    prove rest[..middle] == xs[..middle] and rest[middle..] == xs[middle..][..xs.size - middle - 1]
+    fraction.sums_regroup(sum_of(xs[..middle]), sum_of(rest[middle..]), xs[xs.size - 1])
   }
 }
 
-proof fn total_grows(earlier: Bounds, later: Bounds, amounts: [Amount], index: Int) {
-  require 0 <= index < amounts.size <= Size.max_items()
-  require every x: Fraction {
-    if earlier.holds(x) { is_possible_total(x, amounts[..index]) }
-  }
+proof fn sums_add(first: Fraction, second: Fraction, sum: Fraction, xs: [Fraction], middle: Int) {
+  require 0 <= middle <= xs.size, sum.equals(first.plus(second))
+  require first.equals(sum_of(xs[..middle])), second.equals(sum_of(xs[middle..]))
+  claim sum.equals(sum_of(xs))
 
-  require every z: Fraction {
-    if later.holds(z) { bounds.is_possible_sum(z, earlier, amounts[index].bounds) }
+  sum_splits(xs, middle)
+  fraction.equal_sums(sum, first, second, sum_of(xs[..middle]), sum_of(xs[middle..]))
+}
+
+proof fn portions_split(amounts: [Amount], middle: Int) {
+  require 0 <= middle <= amounts.size <= Size.max_items()
+  claim measured_portions(amounts[..middle]) == measured_portions(amounts)[..middle]
+  claim measured_portions(amounts[middle..]) == measured_portions(amounts)[middle..]
+}
+
+proof fn portions_add(
+  first: Fraction,
+  second: Fraction,
+  sum: Fraction,
+  amounts: [Amount],
+  middle: Int,
+) {
+  require 0 <= middle <= amounts.size <= Size.max_items(), sum.equals(first.plus(second))
+  require first.equals(sum_of(measured_portions(amounts[..middle])))
+  require second.equals(sum_of(measured_portions(amounts[middle..])))
+  claim sum.equals(sum_of(measured_portions(amounts)))
+
+  portions_split(amounts, middle)
+  sums_add(first, second, sum, measured_portions(amounts), middle)
+}
+
+proof fn counts_add(first: Counts, second: Counts, sum: Counts, amounts: [Amount], middle: Int) {
+  require 0 <= middle <= amounts.size <= Size.max_items(), sum.is_sum(first, second)
+  require counts_all(first, amounts[..middle]), counts_all(second, amounts[middle..])
+  claim counts_all(sum, amounts)
+
+  prove amounts == amounts[..middle] + amounts[middle..]
+}
+
+proof fn short_total(amounts: [Amount]) {
+  claim every z: Fraction {
+    if amounts.is_empty() and z.equals(whole(0)) { is_possible_total(z, amounts) }
+  } by {
+    xs: List<Fraction> = []
+    if amounts.is_empty() { prove are_possible(xs, amounts) and sum_of(xs) == whole(0) }
   }
 
   claim every z: Fraction {
-    if later.holds(z) { is_possible_total(z, amounts[..index + 1]) }
+    if amounts.size == 1 and amounts[0].bounds.holds(z) { is_possible_total(z, amounts) }
   } by {
-    prove every xs: List<Fraction> {
-      every x: Fraction {
-        every y: Fraction {
-          if are_possible(xs, amounts[..index])
-              and sum_of(xs).equals(x)
-              and amounts[index].bounds.holds(y)
-              and x.plus(y).equals(z) {
-            is_possible_total(z, amounts[..index + 1])
-          }
+    xs: List<Fraction> = [z]
+    short_sum(xs)
+    if amounts.size == 1 and amounts[0].bounds.holds(z) {
+      prove are_possible(xs, amounts) and sum_of(xs).equals(z)
+    }
+  }
+
+  claim every xs: List<Fraction> {
+    if xs.size == 1 { sum_of(xs) == xs[0] }
+  } by {
+    short_sum(xs)
+  }
+
+  claim if amounts.size == 1 {
+    sum_of(measured_portions(amounts)) == amounts[0].measured.value()
+  } by {
+    short_sum(measured_portions(amounts))
+  }
+}
+
+proof fn totals_are_held(
+  first: Bounds,
+  second: Bounds,
+  sum: Bounds,
+  amounts: [Amount],
+  middle: Int,
+) {
+  require 0 <= middle <= amounts.size <= Size.max_items()
+  require every xs: List<Fraction> {
+    if are_possible(xs, amounts[..middle]) { first.holds(sum_of(xs)) }
+  }
+
+  require every ys: List<Fraction> {
+    if are_possible(ys, amounts[middle..]) { second.holds(sum_of(ys)) }
+  }
+
+  require every x: Fraction {
+    every y: Fraction {
+      if first.holds(x) and second.holds(y) { sum.holds(x.plus(y)) }
+    }
+  }
+
+  claim every xs: List<Fraction> {
+    if are_possible(xs, amounts) { sum.holds(sum_of(xs)) }
+  } by {
+    if are_possible(xs, amounts) {
+      prove are_possible(xs[..middle], amounts[..middle])
+      prove are_possible(xs[middle..], amounts[middle..])
+      sum_splits(xs, middle)
+    }
+  }
+}
+
+proof fn totals_are_reached(
+  first: Bounds,
+  second: Bounds,
+  sum: Bounds,
+  amounts: [Amount],
+  middle: Int,
+) {
+  require 0 <= middle <= amounts.size <= Size.max_items()
+  require every x: Fraction {
+    if first.holds(x) { is_possible_total(x, amounts[..middle]) }
+  }
+
+  require every y: Fraction {
+    if second.holds(y) { is_possible_total(y, amounts[middle..]) }
+  }
+
+  require every z: Fraction {
+    if sum.holds(z) { bounds.is_possible_sum(z, first, second) }
+  }
+
+  claim every z: Fraction {
+    if sum.holds(z) { is_possible_total(z, amounts) }
+  } by {
+    prove every x: Fraction {
+      every y: Fraction {
+        if first.holds(x) and second.holds(y) and x.plus(y).equals(z) {
+          is_possible_total(z, amounts)
         }
       }
     } by {
-      if are_possible(xs, amounts[..index])
-          and sum_of(xs).equals(x)
-          and amounts[index].bounds.holds(y)
-          and x.plus(y).equals(z) {
-        fraction.equal_sums(z, x, y, sum_of(xs), y)
-        prove are_possible(xs + [y], amounts[..index + 1]) and sum_of(xs + [y]).equals(z)
+      if first.holds(x) and second.holds(y) and x.plus(y).equals(z) {
+        totals_join(x, y, z, amounts, middle)
       }
+    }
+  }
+}
+
+proof fn totals_join(x: Fraction, y: Fraction, z: Fraction, amounts: [Amount], middle: Int) {
+  require 0 <= middle <= amounts.size <= Size.max_items(), x.plus(y).equals(z)
+  require is_possible_total(x, amounts[..middle]), is_possible_total(y, amounts[middle..])
+  claim is_possible_total(z, amounts)
+
+  prove every xs: List<Fraction> {
+    every ys: List<Fraction> {
+      if are_possible(xs, amounts[..middle])
+          and sum_of(xs).equals(x)
+          and are_possible(ys, amounts[middle..])
+          and sum_of(ys).equals(y) {
+        is_possible_total(z, amounts)
+      }
+    }
+  } by {
+    if are_possible(xs, amounts[..middle])
+        and sum_of(xs).equals(x)
+        and are_possible(ys, amounts[middle..])
+        and sum_of(ys).equals(y) {
+      both = xs + ys
+      prove both[..middle] == xs and both[middle..] == ys
+      sum_splits(both, middle)
+      fraction.equal_sums(z, x, y, sum_of(xs), sum_of(ys))
+      prove are_possible(both, amounts) and sum_of(both).equals(z)
     }
   }
 }
@@ -77,77 +221,218 @@ proof fn same_products(z: Fraction, factor: Fraction, share: Fraction) {
   }
 }
 
-// Whether z could be the weighted total of the first few terms.
-spec fn is_possible_so_far(z: Fraction, terms: [Weighted], count: Int) -> Bool {
-  require 0 <= count <= terms.size
+proof fn amounts_split(terms: [Weighted], middle: Int) {
+  require 0 <= middle <= terms.size <= Size.max_items()
+  claim amounts_of(terms[..middle]) == amounts_of(terms)[..middle]
+  claim amounts_of(terms[middle..]) == amounts_of(terms)[middle..]
+}
 
-  any xs: List<Fraction> {
-    are_possible(xs, amounts_of(terms)[..count]) and weighted_sum_of(xs, terms).equals(z)
+proof fn later_terms_are_ignored(xs: [Fraction], terms: [Weighted], middle: Int) {
+  require xs.size <= middle <= terms.size
+  claim weighted_sum_of(xs, terms) == weighted_sum_of(xs, terms[..middle])
+  decreases xs.size
+
+  if not xs.is_empty() { later_terms_are_ignored(xs[..xs.size - 1], terms, middle) }
+}
+
+proof fn weighted_sum_splits(xs: [Fraction], terms: [Weighted], middle: Int) {
+  require 0 <= middle <= xs.size <= terms.size
+
+  spec first = weighted_sum_of(xs[..middle], terms[..middle])
+
+  claim weighted_sum_of(xs, terms) == first.plus(weighted_sum_of(xs[middle..], terms[middle..]))
+
+  decreases xs.size
+
+  if middle == xs.size {
+    later_terms_are_ignored(xs, terms, middle)
+    fraction.zero_adds_nothing(first)
+  } else {
+    rest = xs[..xs.size - 1]
+    weighted_sum_splits(rest, terms, middle)
+    prove rest[..middle] == xs[..middle] and rest[middle..] == xs[middle..][..xs.size - middle - 1]
+    last = xs[xs.size - 1].times(terms[xs.size - 1].weight.value())
+    fraction.sums_regroup(first, weighted_sum_of(rest[middle..], terms[middle..]), last)
   }
 }
 
-proof fn weighted_total_starts(zero: Bounds, terms: [Weighted]) {
-  require every z: Fraction { zero.holds(z) == z.equals(whole(0)) }
+proof fn weighted_portions_add(
+  first: Fraction,
+  second: Fraction,
+  sum: Fraction,
+  terms: [Weighted],
+  middle: Int,
+) {
+  require 0 <= middle <= terms.size <= Size.max_items(), sum.equals(first.plus(second))
+
+  spec front = weighted_sum_of(measured_portions(amounts_of(terms[..middle])), terms[..middle])
+  spec back = weighted_sum_of(measured_portions(amounts_of(terms[middle..])), terms[middle..])
+
+  require first.equals(front), second.equals(back)
+
+  claim sum.equals(weighted_sum_of(measured_portions(amounts_of(terms)), terms))
+
+  amounts_split(terms, middle)
+  portions_split(amounts_of(terms), middle)
+  weighted_sum_splits(measured_portions(amounts_of(terms)), terms, middle)
+  fraction.equal_sums(sum, first, second, front, back)
+}
+
+proof fn short_weighted_sum(xs: [Fraction], terms: [Weighted]) {
+  require xs.size == 1, terms.size == 1
+  claim weighted_sum_of(xs, terms) == xs[0].times(terms[0].weight.value())
+
+  fraction.zero_adds_nothing(xs[0].times(terms[0].weight.value()))
+}
+
+proof fn short_weighted_total(terms: [Weighted]) {
   claim every z: Fraction {
-    if zero.holds(z) { is_possible_so_far(z, terms, 0) }
+    if terms.is_empty() and z.equals(whole(0)) { is_possible_weighted_total(z, terms) }
   } by {
     xs: List<Fraction> = []
-    prove are_possible(xs, amounts_of(terms)[..0]) and weighted_sum_of(xs, terms) == whole(0)
+    if terms.is_empty() {
+      prove are_possible(xs, amounts_of(terms)) and weighted_sum_of(xs, terms) == whole(0)
+    }
+  }
+
+  claim every z: Fraction {
+    every x: Fraction {
+      if terms.size == 1
+          and terms[0].amount.bounds.holds(x)
+          and x.times(terms[0].weight.value()).equals(z) {
+        is_possible_weighted_total(z, terms)
+      }
+    }
+  } by {
+    if terms.size == 1
+        and terms[0].amount.bounds.holds(x)
+        and x.times(terms[0].weight.value()).equals(z) {
+      xs: List<Fraction> = [x]
+      short_weighted_sum(xs, terms)
+      prove are_possible(xs, amounts_of(terms)) and weighted_sum_of(xs, terms).equals(z)
+    }
+  }
+
+  claim every xs: List<Fraction> {
+    if xs.size == 1 and terms.size == 1 {
+      weighted_sum_of(xs, terms) == xs[0].times(terms[0].weight.value())
+    }
+  } by {
+    if xs.size == 1 and terms.size == 1 { short_weighted_sum(xs, terms) }
   }
 }
 
-proof fn weighted_total_grows(
-  earlier: Bounds,
-  scaled: Bounds,
-  later: Bounds,
+proof fn weighted_totals_are_held(
+  first: Bounds,
+  second: Bounds,
+  sum: Bounds,
   terms: [Weighted],
-  index: Int,
+  middle: Int,
 ) {
-  require 0 <= index < terms.size <= Size.max_items()
+  require 0 <= middle <= terms.size <= Size.max_items()
+  require every xs: List<Fraction> {
+    if are_possible(xs, amounts_of(terms[..middle])) {
+      first.holds(weighted_sum_of(xs, terms[..middle]))
+    }
+  }
 
-  spec amounts = amounts_of(terms)
-  spec own = terms[index].amount.bounds
-  spec weight = terms[index].weight.value()
+  require every ys: List<Fraction> {
+    if are_possible(ys, amounts_of(terms[middle..])) {
+      second.holds(weighted_sum_of(ys, terms[middle..]))
+    }
+  }
 
   require every x: Fraction {
-    if earlier.holds(x) { is_possible_so_far(x, terms, index) }
+    every y: Fraction {
+      if first.holds(x) and second.holds(y) { sum.holds(x.plus(y)) }
+    }
+  }
+
+  claim every xs: List<Fraction> {
+    if are_possible(xs, amounts_of(terms)) { sum.holds(weighted_sum_of(xs, terms)) }
+  } by {
+    if are_possible(xs, amounts_of(terms)) {
+      prove are_possible(xs[..middle], amounts_of(terms[..middle]))
+      prove are_possible(xs[middle..], amounts_of(terms[middle..]))
+      weighted_sum_splits(xs, terms, middle)
+    }
+  }
+}
+
+proof fn weighted_totals_are_reached(
+  first: Bounds,
+  second: Bounds,
+  sum: Bounds,
+  terms: [Weighted],
+  middle: Int,
+) {
+  require 0 <= middle <= terms.size <= Size.max_items()
+  require every x: Fraction {
+    if first.holds(x) { is_possible_weighted_total(x, terms[..middle]) }
   }
 
   require every y: Fraction {
-    if scaled.holds(y) { bounds.is_possible_product(y, own, weight) }
+    if second.holds(y) { is_possible_weighted_total(y, terms[middle..]) }
   }
 
   require every z: Fraction {
-    if later.holds(z) { bounds.is_possible_sum(z, earlier, scaled) }
+    if sum.holds(z) { bounds.is_possible_sum(z, first, second) }
   }
 
   claim every z: Fraction {
-    if later.holds(z) { is_possible_so_far(z, terms, index + 1) }
+    if sum.holds(z) { is_possible_weighted_total(z, terms) }
   } by {
-    prove every xs: List<Fraction> {
-      every x: Fraction {
-        every y: Fraction {
-          every last: Fraction {
-            if are_possible(xs, amounts[..index])
-                and weighted_sum_of(xs, terms).equals(x)
-                and own.holds(last)
-                and last.times(weight).equals(y)
-                and x.plus(y).equals(z) {
-              is_possible_so_far(z, terms, index + 1)
-            }
-          }
+    prove every x: Fraction {
+      every y: Fraction {
+        if first.holds(x) and second.holds(y) and x.plus(y).equals(z) {
+          is_possible_weighted_total(z, terms)
         }
       }
     } by {
-      if are_possible(xs, amounts[..index])
-          and weighted_sum_of(xs, terms).equals(x)
-          and own.holds(last)
-          and last.times(weight).equals(y)
-          and x.plus(y).equals(z) {
-        fraction.equal_sums(z, x, y, weighted_sum_of(xs, terms), last.times(weight))
-        prove are_possible(xs + [last], amounts[..index + 1])
-          and weighted_sum_of(xs + [last], terms).equals(z)
+      if first.holds(x) and second.holds(y) and x.plus(y).equals(z) {
+        weighted_totals_join(x, y, z, terms, middle)
       }
+    }
+  }
+}
+
+proof fn weighted_totals_join(
+  x: Fraction,
+  y: Fraction,
+  z: Fraction,
+  terms: [Weighted],
+  middle: Int,
+) {
+  require 0 <= middle <= terms.size <= Size.max_items(), x.plus(y).equals(z)
+  require is_possible_weighted_total(x, terms[..middle]),
+    is_possible_weighted_total(y, terms[middle..])
+  claim is_possible_weighted_total(z, terms)
+
+  prove every xs: List<Fraction> {
+    every ys: List<Fraction> {
+      if are_possible(xs, amounts_of(terms[..middle]))
+          and weighted_sum_of(xs, terms[..middle]).equals(x)
+          and are_possible(ys, amounts_of(terms[middle..]))
+          and weighted_sum_of(ys, terms[middle..]).equals(y) {
+        is_possible_weighted_total(z, terms)
+      }
+    }
+  } by {
+    if are_possible(xs, amounts_of(terms[..middle]))
+        and weighted_sum_of(xs, terms[..middle]).equals(x)
+        and are_possible(ys, amounts_of(terms[middle..]))
+        and weighted_sum_of(ys, terms[middle..]).equals(y) {
+      both = xs + ys
+      prove both[..middle] == xs and both[middle..] == ys
+      weighted_sum_splits(both, terms, middle)
+      fraction.equal_sums(
+        z,
+        x,
+        y,
+        weighted_sum_of(xs, terms[..middle]),
+        weighted_sum_of(ys, terms[middle..]),
+      )
+      prove are_possible(both, amounts_of(terms)) and weighted_sum_of(both, terms).equals(z)
     }
   }
 }
