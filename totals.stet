@@ -50,7 +50,6 @@ pub fn total(amounts: [Amount]) -> Amount {
       amounts,
       middle,
     )
-    counts_add(first.counts, second.counts, sum.counts, amounts, middle)
   }
 
   sum

@@ -14,12 +14,12 @@ proof fn sum_splits(xs: [Fraction], middle: Int) {
   claim sum_of(xs) == sum_of(xs[..middle]).plus(sum_of(xs[middle..]))
   decreases xs.size
 
+  // An empty second half adds nothing. Otherwise its last term is added to both sides.
   if middle == xs.size {
     fraction.zero_adds_nothing(sum_of(xs))
   } else {
     rest = xs[..xs.size - 1]
     sum_splits(rest, middle)
-    prove rest[..middle] == xs[..middle] and rest[middle..] == xs[middle..][..xs.size - middle - 1]
     fraction.sums_regroup(sum_of(xs[..middle]), sum_of(rest[middle..]), xs[xs.size - 1])
   }
 }
@@ -59,8 +59,6 @@ proof fn counts_add(first: Counts, second: Counts, sum: Counts, amounts: [Amount
   require 0 <= middle <= amounts.size <= Size.max_items(), sum.is_sum(first, second)
   require counts_all(first, amounts[..middle]), counts_all(second, amounts[middle..])
   claim counts_all(sum, amounts)
-
-  prove amounts == amounts[..middle] + amounts[middle..]
 }
 
 proof fn short_total(amounts: [Amount]) {
@@ -76,21 +74,14 @@ proof fn short_total(amounts: [Amount]) {
   } by {
     xs: List<Fraction> = [z]
     short_sum(xs)
-    if amounts.size == 1 and amounts[0].bounds.holds(z) {
-      prove are_possible(xs, amounts) and sum_of(xs).equals(z)
-    }
   }
 
   claim every xs: List<Fraction> {
     if xs.size == 1 { sum_of(xs) == xs[0] }
-  } by {
-    short_sum(xs)
   }
 
   claim if amounts.size == 1 {
     sum_of(measured_portions(amounts)) == amounts[0].measured.value()
-  } by {
-    short_sum(measured_portions(amounts))
   }
 }
 
@@ -183,8 +174,8 @@ proof fn totals_join(x: Fraction, y: Fraction, z: Fraction, amounts: [Amount], m
         and sum_of(xs).equals(x)
         and are_possible(ys, amounts[middle..])
         and sum_of(ys).equals(y) {
+      // True values for each half are together true values for the whole.
       both = xs + ys
-      prove both[..middle] == xs and both[middle..] == ys
       sum_splits(both, middle)
       fraction.equal_sums(z, x, y, sum_of(xs), sum_of(ys))
       prove are_possible(both, amounts) and sum_of(both).equals(z)
@@ -250,7 +241,6 @@ proof fn weighted_sum_splits(xs: [Fraction], terms: [Weighted], middle: Int) {
   } else {
     rest = xs[..xs.size - 1]
     weighted_sum_splits(rest, terms, middle)
-    prove rest[..middle] == xs[..middle] and rest[middle..] == xs[middle..][..xs.size - middle - 1]
     last = xs[xs.size - 1].times(terms[xs.size - 1].weight.value())
     fraction.sums_regroup(first, weighted_sum_of(rest[middle..], terms[middle..]), last)
   }
@@ -278,13 +268,6 @@ proof fn weighted_portions_add(
   fraction.equal_sums(sum, first, second, front, back)
 }
 
-proof fn short_weighted_sum(xs: [Fraction], terms: [Weighted]) {
-  require xs.size == 1, terms.size == 1
-  claim weighted_sum_of(xs, terms) == xs[0].times(terms[0].weight.value())
-
-  fraction.zero_adds_nothing(xs[0].times(terms[0].weight.value()))
-}
-
 proof fn short_weighted_total(terms: [Weighted]) {
   claim every z: Fraction {
     if terms.is_empty() and z.equals(whole(0)) { is_possible_weighted_total(z, terms) }
@@ -308,7 +291,6 @@ proof fn short_weighted_total(terms: [Weighted]) {
         and terms[0].amount.bounds.holds(x)
         and x.times(terms[0].weight.value()).equals(z) {
       xs: List<Fraction> = [x]
-      short_weighted_sum(xs, terms)
       prove are_possible(xs, amounts_of(terms)) and weighted_sum_of(xs, terms).equals(z)
     }
   }
@@ -318,7 +300,9 @@ proof fn short_weighted_total(terms: [Weighted]) {
       weighted_sum_of(xs, terms) == xs[0].times(terms[0].weight.value())
     }
   } by {
-    if xs.size == 1 and terms.size == 1 { short_weighted_sum(xs, terms) }
+    if xs.size == 1 and terms.size == 1 {
+      fraction.zero_adds_nothing(xs[0].times(terms[0].weight.value()))
+    }
   }
 }
 
@@ -352,6 +336,7 @@ proof fn weighted_totals_are_held(
     if are_possible(xs, amounts_of(terms)) { sum.holds(weighted_sum_of(xs, terms)) }
   } by {
     if are_possible(xs, amounts_of(terms)) {
+      // Each half of the true values is possible for its own half of the terms.
       prove are_possible(xs[..middle], amounts_of(terms[..middle]))
       prove are_possible(xs[middle..], amounts_of(terms[middle..]))
       weighted_sum_splits(xs, terms, middle)
