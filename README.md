@@ -63,6 +63,8 @@ Each of these gives another `Amount`, so they can be combined. Factors, weights 
 
 Each use of an amount is treated as a separate reading. If you use one twice, as in a part divided by
 a total that includes it, it's counted twice, and the bounds are true but may be wider than needed.
+In a loop they get wider with every step, so write a running average as
+`average.times(keep).plus(reading.times(gain))`, which uses each amount once.
 
 ## Results
 | Read | What it is |
@@ -78,7 +80,8 @@ a total that includes it, it's counted twice, and the bounds are true but may be
 `not a.verdict(limit).may_be_over`.
 
 A million readings take about a second to total, five for a median, and 1 GB to hold. Totals of many
-ratios are slower, since their exact denominators grow: 20,000 took ten seconds.
+ratios are slower, since their exact denominators grow: with six-digit divisors, 100,000 take three
+seconds and a million take a minute. `total` is much faster on those than `plus` in a loop.
 
 ## What's proved
 - A reading's bounds hold exactly the values that it could stand for.
@@ -99,6 +102,7 @@ ratios are slower, since their exact denominators grow: 20,000 took ten seconds.
 
 Where those proofs stop:
 - They're about calls that return, and rely on the claims of the `big` library.
+- They leave out a divisor's value of 0. So 5 over "<0.5" is over 10, though it may have no value.
 - They take each input of a calculation to be any value within its bounds, whatever the others are.
   So a verdict is still true, but may be undecided needlessly, if you use an amount twice, or divide
   by something that came from a ratio whose own divisor could be on either side of 0.
@@ -113,3 +117,4 @@ Where those proofs stop:
 - A median's measured portion. The step that finds it for one middle value is proved to give that
   value if it's exact, and otherwise 0 or the portion that all inputs with its bounds share.
 - That all of an exact result counts as measured.
+- That long chains of calculations return, and that long totals don't take minutes.

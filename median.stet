@@ -54,7 +54,8 @@ fn substituted_median(amounts: [Amount], convention: Convention) -> Number? {
 fn measured_portion(middle: Bounds, amounts: [Amount]) -> Number {
   claim if middle.is_exact() { middle.holds(result.value()) }
 
-  // A portion that isn't 0 was measured of the middle value, whichever input that is.
+  // A portion that isn't 0 is that of every input with these bounds. One with other bounds may
+  // still be the true middle.
   claim if not middle.is_exact() and result.value() != whole(0) {
     amounts.any(each => each.bounds == middle)
       and amounts.all(each => each.bounds != middle or each.measured == result)

@@ -49,6 +49,12 @@ test "inputs with the same bounds only lend a measured portion that they share" 
   expect median_of([unmeasured, partly_measured, partly_measured]).measured == number("0")
 }
 
+// These are in the open question in NOTES.md.
+test "a median's measured portion goes by bounds, and not by which input is in the middle" {
+  expect summary("<5 2") == "[1, 3.5) with 0"
+  expect median_of([total(amounts("3 <2"))] + amounts("<4 >4")).measured == number("3")
+}
+
 test "a middle value's bounds match an input's, however each was worked out" {
   sixth = readings.Number.fraction(1, 6) else panic("6 isn't 0")
   scaled = total(amounts("9 <3")).times(sixth)
