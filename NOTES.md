@@ -1,38 +1,37 @@
 # Notes
 
 ## Open questions about the spec
-- **Can "<0.5" be negative?** The spec doesn't say. By default it can't, as suits a concentration or
-  a count, so it means from 0 up to 0.5. A negative reading shows that this is wrong for the data, so
-  it's refused until the caller says that the scale is signed, and then "<0.5" has no lower bound.
-- **What is 5 divided by "<0.5", which might be 0?** It's taken to be more than 10: a ratio stands for
-  the quotients that exist. Only a divisor that is exactly 0 is refused.
-- **Does rule 2 have to hold through a ratio of a ratio?** 1 over a signed "<1" is below 0 or above 1,
-  but bounds can't have a gap, so it's "any value". Its own verdicts are right. But 1 over that is
-  undecided against a limit of 1, though every true value is under it. Deciding it would need bounds
-  that are several ranges.
-- **Should an amount that's used twice be one reading?** It's taken as two, in the bounds and in the
-  counts. So ">2,000" over the total of itself and 5 is just "more than 0", from two readings that are
-  too high, though it must be between 0.997 and 1. Doing better would need each reading to have an
-  identity, or a call of its own for a share of a total.
-- **Is a result that equals the limit over or under it?** Neither. It's "at" the limit, and "≤0.5" is
-  "at or under" 0.5, so that the caller can apply whichever rule their regulation has.
-- **What is the measured portion of a median?** A middle value counts as measured if it's known
-  exactly. If it has just the bounds of some inputs that share a measured portion, it keeps that
-  portion. Otherwise all of it is unknown. So the median of "<5" and 2 has a measured portion of 0,
-  though their mean has 1. And that of 3 + "<2", "<4" and ">4" has 3, though "<4" may be the middle.
-  The alternative is to give a measured portion only to a median that's exact.
+None.
 
 ## Rules that must always hold
-1. The true value is never outside the bounds, however readings are scaled, totaled, averaged,
-   divided or ranked, and however a report rounds them.
+1. The true value is never outside the bounds that I'm shown, however they're rounded. That goes for
+   every calculation, including a percentile, a percentage and a geometric mean.
 2. I'm told that a result is over or under a limit only if every value it could be agrees, and I am
-   told whenever they do, except for a ratio of a ratio or an amount that's used twice (see above).
-3. A stand-in never decides a verdict, and is never shown without being marked as one.
-4. Every input is counted exactly once, as measured, too low or too high, however large the counts get.
+   told whenever they do. The second part stops only where an amount is used twice, or a divisor's
+   bounds cover values that it couldn't have.
+3. Neither rounding nor a stand-in ever sways a verdict, however close the limit is. A stand-in is
+   never shown without being marked as one.
+4. Every input is counted exactly once, as measured, too low or too high, whether or not it affected
+   the answer, and however large the counts get.
 5. A detection limit never leaks into the measured portion of a total or an average.
 6. Text that isn't clearly a reading is refused, and never guessed at.
 
 ## Other rules that a user would notice
+- "<0.5" runs from 0 up to 0.5, and a negative reading is refused, unless the caller says that the
+  scale is signed. Then "<0.5" has no lower bound.
+- A ratio stands for the quotients that exist, so 5 divided by "<0.5" is more than 10. Only a divisor
+  that is exactly 0 is refused.
+- Bounds have no gaps, so they can cover values that a result couldn't have. 1 over a signed "<1" is
+  "any value", though it's below 0 or above 1, and a percentage's bounds cover what lies between its
+  steps. Their own verdicts are right, but dividing by one may be undecided needlessly: 1 over that
+  ratio is undecided against 1.
+- An amount that's used twice is two readings, in the bounds and in the counts. So ">2,000" over the
+  total of itself and 5 is just "more than 0", from two readings that are too high.
+- A result that equals the limit is neither over nor under it. It's "at" the limit, and "≤0.5" is
+  "at or under" 0.5.
+- A median's middle value counts as measured if it's known exactly. If it has just the bounds of some
+  inputs that share a measured portion, it keeps that portion. Otherwise all of it is unknown. So the
+  median of "<5" and 2 has a measured portion of 0, and that of 3 + "<2", "<4" and ">4" has 3.
 - Counts describe the inputs, so a weight of 0 or a negative factor doesn't change them. A ratio
   counts the readings on both of its sides.
 - A ratio whose divisor isn't known exactly has a measured portion of 0.
@@ -47,3 +46,27 @@
 - A report of an exact result has no stand-in lines.
 - Rounding keeps every digit before the point. A rounded end is shown as open, any other rounded
   number is marked "about", and the limit of a verdict is never rounded.
+
+### Percentiles
+- p is any exact number from 0 to 100. Any other is refused, even with an empty list.
+- Positions count from 1, lowest true value first. By nearest rank, it's the value at n × p / 100,
+  rounded up, and at least 1. Interpolated, it's at 1 + (n − 1) × p / 100, and blends the values on
+  either side in proportion. At a whole position, the next plays no part.
+- The minimum and maximum are the 0th and 100th. The interpolated 50th is the median in every respect.
+- Each position's measured portion is found as for a median's middle value, and blended likewise.
+- As with a median, an inexact percentile has no stand-in if any entry has none.
+
+### Percentages over a limit
+- The bounds run from the percentage that's certainly over to the percentage that may be, both
+  included. Equal to the limit isn't over. The certain percentage is the measured portion.
+- Each entry is one share of the list, however many readings went into it.
+- A stand-in settles only the entries that could go either way. There's none if one of those has none.
+
+### Geometric means
+- A list with an entry that could be negative is refused, even if another is exactly 0. The refusal
+  gives the first one's index, counting from 0.
+- An entry that's exactly 0 makes it exactly 0. One that could be 0 makes it start at 0.
+- Its bounds are read rounded outward, to the digits that the caller chooses. A report rounds it as
+  it does any other result, so a root that fits the digits is shown unrounded.
+- If it has only one possible value, it's all measured and has no stand-in lines. Otherwise its
+  measured portion is 0, and a stand-in is the geometric mean of the entries' stand-ins, if all have one.

@@ -49,7 +49,7 @@ test "inputs with the same bounds only lend a measured portion that they share" 
   expect median_of([unmeasured, partly_measured, partly_measured]).measured == number("0")
 }
 
-// These are in the open question in NOTES.md.
+// These are the examples in NOTES.md.
 test "a median's measured portion goes by bounds, and not by which input is in the middle" {
   expect summary("<5 2") == "[1, 3.5) with 0"
   expect median_of([total(amounts("3 <2"))] + amounts("<4 >4")).measured == number("3")
