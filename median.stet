@@ -28,7 +28,8 @@ pub fn median(amounts: [Amount]) -> Amount? {
   if amounts.is_empty() { return none }
   all = amounts.map(each => each.bounds)
 
-  (lower, upper) = ranks.middle(all)
+  (lower, upper) =
+    ranks.bounds_at(all, ranks.Ranks { lower: (all.size - 1) / 2, upper: all.size / 2 })
   measured = measured_portion(lower, amounts).plus(measured_portion(upper, amounts))
   counts = total_counts(amounts)
   sum = lower.plus(upper)

@@ -1,4 +1,4 @@
-// Bounds the middle values of a list, though the order of the values may be unknown.
+// Bounds the values at given ranks in a list, though the order of the values may be unknown.
 //
 // When a value rises, the value at each rank rises or stays where it is. So that value is lowest
 // when all are at their low ends, and highest when all are at their high ends.
@@ -8,66 +8,70 @@ part proofs/ranks, proofs/tight_ranks
 import ./bounds { Bounds, Edge, Side, meets, meets_high, meets_low, outward }
 import ./fraction { Fraction, order }
 
-// Returns the bounds of the two middle values, which are the same one if the list's size is odd.
-pub fn middle(all: [Bounds]) -> (Bounds, Bounds) {
-  require not all.is_empty()
+// Two indexes into a list that's sorted with its lowest value first. They may be the same.
+pub data Ranks { lower: Size, upper: Size }
+
+// Returns the bounds of the values at the two ranks.
+pub fn bounds_at(all: [Bounds], ranks: Ranks) -> (Bounds, Bounds) {
+  require ranks.lower < all.size, ranks.upper < all.size
 
   claim every xs: List<Fraction> {
     every x: Fraction {
       if hold_each(all, xs) {
-        (if has_rank(x, xs, (xs.size - 1) / 2) { result.0.holds(x) })
-          and (if has_rank(x, xs, xs.size / 2) { result.1.holds(x) })
+        (if has_rank(x, xs, ranks.lower) { result.0.holds(x) })
+          and (if has_rank(x, xs, ranks.upper) { result.1.holds(x) })
       }
     }
   }
 
-  // The same true values take both middle values as far out as any two that the bounds hold.
+  // The same true values take both ranks as far out as any two values that the bounds hold.
   claim every side: Side {
     every a: Fraction {
       every b: Fraction {
-        if result.0.holds(a) and result.1.holds(b) { middle_reaches(side, a, b, all) }
+        if result.0.holds(a) and result.1.holds(b) {
+          ranks_reach(side, a, b, all, ranks.lower, ranks.upper)
+        }
       }
     }
   } by {
     if result.0.holds(a) and result.1.holds(b) {
-      middle_is_reached(side, a, b, all, result.0.end(side), result.1.end(side))
+      ranks_are_reached(side, a, b, all, ranks, result.0.end(side), result.1.end(side))
     }
   }
 
-  (outer_low, inner_low) = middle_ends(all.map(each => each.low), :low)
-  (outer_high, inner_high) = middle_ends(all.map(each => each.high), :high)
+  last = all.size - 1
+  lows = ends_at(all.map(each => each.low), :low, ranks.lower, ranks.upper)
+  highs = ends_at(all.map(each => each.high), :high, last - ranks.lower, last - ranks.upper)
   proof {
-    ends_hold(all, outer_low, inner_high, (all.size - 1) / 2)
-    ends_hold(all, inner_low, outer_high, all.size / 2)
+    ends_hold(all, lows.0, highs.0, ranks.lower)
+    ends_hold(all, lows.1, highs.1, ranks.upper)
   }
 
-  (joined(outer_low, inner_high), joined(inner_low, outer_high))
+  (joined(lows.0, highs.0), joined(lows.1, highs.1))
 }
 
 fn joined(low: Edge?, high: Edge?) -> Bounds {
   Bounds.between(low, high) else panic("the ends at one rank always leave room")
 }
 
-// Returns the middle two of one side's ends, with the one that's further out first.
-fn middle_ends(ends: [Edge?], side: Side) -> (Edge?, Edge?) {
-  require not ends.is_empty()
+// Returns two of one side's ends, by their indexes when the one that's furthest out comes first.
+fn ends_at(ends: [Edge?], side: Side, first: Size, second: Size) -> (Edge?, Edge?) {
+  require first < ends.size, second < ends.size
 
-  claim end_has_rank(side, result.0, ends, (ends.size - 1) / 2)
-  claim end_has_rank(side, result.1, ends, ends.size / 2)
+  claim end_has_rank(side, result.0, ends, first)
+  claim end_has_rank(side, result.1, ends, second)
 
   var sorted = copy ends
   sorted.sort_with((a, b) => compare_reach(side, a, b) > 0)
-  outer = sorted[(ends.size - 1) / 2]
-  inner = sorted[ends.size / 2]
+  found = (sorted[first], sorted[second])
 
   // The sort's own claims need a comparison that's proved to return, and one that multiplies big
   // numbers may run out of memory. So the claims above rest on this check.
-  if not is_at_rank(side, outer, ends, (ends.size - 1) / 2)
-      or not is_at_rank(side, inner, ends, ends.size / 2) {
+  if not is_at_rank(side, found.0, ends, first) or not is_at_rank(side, found.1, ends, second) {
     panic("the ends were sorted")
   }
 
-  (outer, inner)
+  found
 }
 
 fn is_at_rank(side: Side, found: Edge?, ends: [Edge?], rank: Int) -> Bool {
@@ -111,13 +115,20 @@ pub spec fn has_rank(x: Fraction, xs: [Fraction], rank: Int) -> Bool {
     and xs.count(each => order(each, x) >= 0) >= xs.size - rank
 }
 
-pub spec fn middle_reaches(side: Side, a: Fraction, b: Fraction, all: [Bounds]) -> Bool {
+pub spec fn ranks_reach(
+  side: Side,
+  a: Fraction,
+  b: Fraction,
+  all: [Bounds],
+  lower: Int,
+  upper: Int,
+) -> Bool {
   any xs: List<Fraction> {
     any x: Fraction {
       any y: Fraction {
         hold_each(all, xs)
-          and has_rank(x, xs, (xs.size - 1) / 2)
-          and has_rank(y, xs, xs.size / 2)
+          and has_rank(x, xs, lower)
+          and has_rank(y, xs, upper)
           and outward(side, x, a) >= 0
           and outward(side, y, b) >= 0
       }

@@ -55,7 +55,9 @@ proof fn median_is_reached(
   require every side: bounds.Side {
     every a: Fraction {
       every b: Fraction {
-        if lower.holds(a) and upper.holds(b) { ranks.middle_reaches(side, a, b, all) }
+        if lower.holds(a) and upper.holds(b) {
+          ranks.ranks_reach(side, a, b, all, (all.size - 1) / 2, all.size / 2)
+        }
       }
     }
   }
@@ -98,7 +100,8 @@ proof fn average_reaches(
 ) {
   spec all = amounts.map(each => each.bounds)
 
-  require ranks.middle_reaches(side, a, b, all), z.equals(a.plus(b).over(whole(2)))
+  require ranks.ranks_reach(side, a, b, all, (all.size - 1) / 2, all.size / 2),
+    z.equals(a.plus(b).over(whole(2)))
 
   claim median_reaches(side, z, amounts)
 

@@ -1,4 +1,4 @@
-// Why the bounds of the middle values are no wider than they have to be.
+// Why the bounds of the values at two ranks are no wider than they have to be.
 
 part of ranks
 
@@ -22,7 +22,7 @@ proof fn counts_compare(xs: [Fraction], a: Fraction, b: Fraction) {
   if xs.last() is some(last) { counts_compare(xs[..xs.size - 1], a, b) }
 }
 
-// Every list has a value at each rank, so no claim about its middle is empty.
+// Every list has a value at each rank, so no claim about one is empty.
 spec fn at_rank(xs: [Fraction], rank: Int) -> Fraction {
   opaque
 
@@ -92,29 +92,29 @@ proof fn rank_reaches(side: Side, xs: [Fraction], rank: Int, x: Fraction) {
   if order(x, found) <= 0 { counts_compare(xs, x, found) } else { counts_compare(xs, found, x) }
 }
 
-proof fn middle_is_reached(
+proof fn ranks_are_reached(
   side: Side,
   a: Fraction,
   b: Fraction,
   all: [Bounds],
+  ranks: Ranks,
   a_end: Edge?,
   b_end: Edge?,
 ) {
   spec ends = if side is :low { all.map(each => each.low) } else { all.map(each => each.high) }
-  spec first = (all.size - 1) / 2
-  spec second = all.size / 2
+  spec last = all.size - 1
 
-  require 0 < all.size <= Size.max_items()
+  require ranks.lower <= last, ranks.upper <= last, all.size <= Size.max_items()
   require meets(side, a, a_end),
-    end_has_rank(side, a_end, ends, if side is :low { first } else { second })
+    end_has_rank(side, a_end, ends, if side is :low { ranks.lower } else { last - ranks.lower })
   require meets(side, b, b_end),
-    end_has_rank(side, b_end, ends, if side is :low { second } else { first })
+    end_has_rank(side, b_end, ends, if side is :low { ranks.upper } else { last - ranks.upper })
 
-  claim middle_reaches(side, a, b, all)
+  claim ranks_reach(side, a, b, all, ranks.lower, ranks.upper)
 
   xs = all.map(each => pushed(side, each, a, b))
   met_end(side, ends, xs, a, a_end)
   met_end(side, ends, xs, b, b_end)
-  rank_reaches(side, xs, first, a)
-  rank_reaches(side, xs, second, b)
+  rank_reaches(side, xs, ranks.lower, a)
+  rank_reaches(side, xs, ranks.upper, b)
 }
