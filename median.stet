@@ -26,58 +26,10 @@ pub fn median(amounts: [Amount]) -> Amount? {
   }
 
   if amounts.is_empty() { return none }
-  all = amounts.map(each => each.bounds)
-
-  (lower, upper) =
-    ranks.bounds_at(all, ranks.Ranks { lower: (all.size - 1) / 2, upper: all.size / 2 })
-  measured = measured_portion(lower, amounts).plus(measured_portion(upper, amounts))
-  counts = total_counts(amounts)
-  sum = lower.plus(upper)
-  average = sum.times(half())
-  proof median_is_held(amounts, lower, upper, sum, average)
-  proof median_is_reached(amounts, lower, upper, sum, average)
-  Amount.from_parts(average, measured.times(half()), counts, convention => {
-    substituted_median(amounts, convention)
-  })
-}
-
-fn substituted_median(amounts: [Amount], convention: Convention) -> Number? {
-  require not amounts.is_empty()
-
-  var values = List<Number>()
-  for each in amounts { values.push(try each.substituted(convention)) }
-  values.sort_with((a, b) => a.compare(b) < 0)
-  values[(values.size - 1) / 2].plus(values[values.size / 2]).times(half())
-}
-
-// Returns how much was measured of a middle value that has these bounds. If they're the bounds of
-// some inputs, it has their measured portion. Otherwise it's not known which input it is.
-fn measured_portion(middle: Bounds, amounts: [Amount]) -> Number {
-  claim if middle.is_exact() { middle.holds(result.value()) }
-
-  // A portion that isn't 0 is that of every input with these bounds. One with other bounds may
-  // still be the true middle.
-  claim if not middle.is_exact() and result.value() != whole(0) {
-    amounts.any(each => each.bounds == middle)
-      and amounts.all(each => each.bounds != middle or each.measured == result)
-  }
-
-  if middle.exact() is some(value) { return value }
-  portions = amounts.filter_map(each => if each.bounds == middle { each.measured } else { none })
-  if portions.first() is some(first) and portions.all(each => each == first) {
-    first
-  } else {
-    Number.of(0)
-  }
-}
-
-fn total_counts(amounts: [Amount]) -> Counts {
-  claim counts_all(result, amounts)
-
-  var counts = Counts()
-  for each in amounts { counts = counts.plus(each.counts) }
-
-  counts
+  middle = Ranks { lower: (amounts.size - 1) / 2, upper: amounts.size / 2 }
+  found = blend(amounts, middle, half())
+  proof halves_make_median(amounts, found.bounds)
+  found
 }
 
 fn half() -> Number {

@@ -89,6 +89,12 @@ pub fn Number.plus(self, other: Number) -> Number {
   Number { numerator, denominator }
 }
 
+internal fn Number.minus(self, other: Number) -> Number {
+  claim result.value().equals(@value().minus(other.value()))
+
+  @plus(other.negated())
+}
+
 pub fn Number.times(self, other: Number) -> Number {
   claim result.value().equals(@value().times(other.value()))
 

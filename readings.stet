@@ -3,13 +3,13 @@
 
 pub module
 
-part median, report, totals, proofs/median, proofs/totals
+part blend, median, report, totals, proofs/blend, proofs/totals
 
 import ./amount
 import ./bounds
-import ./fraction { whole }
+import ./fraction { order, whole }
 import ./number
-import ./ranks
+import ./ranks { Ranks }
 import ./reading
 import ./stand_in
 
@@ -39,4 +39,23 @@ pub type Fraction = fraction.Fraction
 // Reads a reading such as "1.25", "<0.5", "more than 2,000" or "ND".
 pub fn parse(text: Str, instrument: Instrument = Instrument {}) -> Amount fails ReadingError {
   Amount.of(Reading.parse(text, instrument), instrument.scale)
+}
+
+fn total_counts(amounts: [Amount]) -> Counts {
+  claim counts_all(result, amounts)
+
+  var counts = Counts()
+  for each in amounts { counts = counts.plus(each.counts) }
+
+  counts
+}
+
+// Returns none if any of the amounts has no stand-in.
+fn substituted_each(amounts: [Amount], convention: Convention) -> List<Number>? {
+  claim if result is some(values) { values.size == amounts.size }
+
+  var values = List<Number>()
+  for each in amounts { values.push(try each.substituted(convention)) }
+
+  values
 }
