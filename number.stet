@@ -145,6 +145,12 @@ pub fn Number.divided_by(self, divisor: Number) -> Number? {
   @times(try divisor.reciprocal())
 }
 
+// The number has to fit in an Int.
+internal fn Number.to_whole(self, rounding: Round) -> Int {
+  rounded = @numerator.div_rounded(@denominator, rounding) else panic("a denominator is never 0")
+  rounded.to_int() else panic("the number fits in an Int")
+}
+
 // Returns the nearest float, or none if the number is too large for one.
 pub fn Number.to_float(self) -> F64? { @numerator.divide_to_float(@denominator) }
 

@@ -5,7 +5,17 @@ import readings { Amount, Bounds, Convention, Edge, Number, ReportOptions, Weigh
 import ./helpers { number, report_line, signed }
 
 type Kind = measured | less_than | at_most | more_than | at_least
-type Calculation = total | mean | weighted_total | weighted_mean | median | ratio
+
+type Calculation =
+  | total
+  | mean
+  | weighted_total
+  | weighted_mean
+  | median
+  | ratio
+  | nearest_60th
+  | interpolated_90th
+
 type Places = Int where 0 <= it <= 8
 type Arity = Int where 1 <= it <= 7
 
@@ -62,6 +72,8 @@ fn calculate(calculation: Calculation, amounts: [Amount]) -> Amount? {
     :weighted_total => readings.weighted_total(terms)
     :weighted_mean => readings.weighted_mean(terms)
     :median => readings.median(amounts)
+    :nearest_60th => readings.percentile(amounts, Number.of(60), :nearest_rank)
+    :interpolated_90th => readings.percentile(amounts, Number.of(90), :interpolated)
     :ratio => amounts[0].divided_by(amounts[amounts.size - 1])
   }
 }
@@ -82,6 +94,13 @@ fn calculate_plainly(calculation: Calculation, operands: [Tracked]) -> Number? {
   match calculation {
     :mean | :weighted_mean => sum.divided_by(weights)
     :median => values[(values.size - 1) / 2].plus(values[values.size / 2]).divided_by(Number.of(2))
+    :nearest_60th => values[(values.size * 60).ceil_div(100) - 1]
+    :interpolated_90th => {
+      tenths = (values.size - 1) * 9
+      from = values[tenths / 10]
+      step = values[tenths.ceil_div(10)].plus(from.negated())
+      from.plus(step.times(number("0.{tenths % 10}")))
+    }
     else => sum
   }
 }
@@ -118,6 +137,18 @@ test "all of an exact result was measured" (inputs: Inputs, steps: Steps) {
   for result in run(inputs, steps, :zero) {
     value = result.amount.bounds.exact() else continue
     expect result.amount.measured == value and result.amount.unknown().exact() == Number.of(0)
+  }
+}
+
+test "the median, the minimum and the maximum are percentiles in every respect" (
+  inputs: Inputs,
+  steps: Steps,
+) {
+  all = run(inputs, steps, :zero).map(each => each.amount)
+  expect readings.median(all) == readings.percentile(all, Number.of(50), :interpolated)
+  for method in readings.PercentileMethod.all {
+    expect readings.minimum(all) == readings.percentile(all, Number.of(0), method)
+    expect readings.maximum(all) == readings.percentile(all, Number.of(100), method)
   }
 }
 

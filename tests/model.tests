@@ -149,6 +149,27 @@ test "medians" (inputs: Inputs) {
   expect readings.median(amounts(inputs)) == readings.median(amounts(inputs.reversed()))
 }
 
+type Percent = Int where 0 <= it <= 100
+
+test "percentiles by nearest rank" (inputs: Inputs, p: Percent) {
+  position = max((inputs.size * p).ceil_div(100), 1)
+  answers =
+    worlds(inputs).map(world => Quotient { top: world.sorted()[position - 1], bottom: unit })
+  check(readings.percentile(amounts(inputs), Number.of(p), :nearest_rank), inputs, answers)
+}
+
+test "interpolated percentiles" (inputs: Inputs, p: Percent) {
+  hundredths = 100 + (inputs.size - 1) * p
+  (position, past) = (hundredths / 100, hundredths % 100)
+  answers = worlds(inputs).map(world => {
+    sorted = world.sorted()
+    step = if past == 0 { 0 } else { sorted[position] - sorted[position - 1] }
+    Quotient { top: 100 * sorted[position - 1] + past * step, bottom: 100 * unit }
+  })
+
+  check(readings.percentile(amounts(inputs), Number.of(p), :interpolated), inputs, answers)
+}
+
 test "ratios of any two readings" {
   var all = List<Input>()
   for kind in Kind.all {
