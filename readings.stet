@@ -3,7 +3,7 @@
 
 pub module
 
-part blend, median, percentile, report, totals, proofs/blend, proofs/totals
+part blend, median, percentage, percentile, report, totals, proofs/blend, proofs/totals
 
 import ./amount
 import ./bounds

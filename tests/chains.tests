@@ -15,6 +15,7 @@ type Calculation =
   | ratio
   | nearest_60th
   | interpolated_90th
+  | percentage_over_one
 
 type Places = Int where 0 <= it <= 8
 type Arity = Int where 1 <= it <= 7
@@ -74,6 +75,7 @@ fn calculate(calculation: Calculation, amounts: [Amount]) -> Amount? {
     :median => readings.median(amounts)
     :nearest_60th => readings.percentile(amounts, Number.of(60), :nearest_rank)
     :interpolated_90th => readings.percentile(amounts, Number.of(90), :interpolated)
+    :percentage_over_one => readings.percentage_over(amounts, Number.of(1))
     :ratio => amounts[0].divided_by(amounts[amounts.size - 1])
   }
 }
@@ -82,6 +84,8 @@ fn calculate_plainly(calculation: Calculation, operands: [Tracked]) -> Number? {
   if calculation is :ratio {
     return (try operands[0].plain).divided_by(try operands[operands.size - 1].plain)
   }
+
+  if calculation is :percentage_over_one { return plain_percentage(operands, Number.of(1)) }
 
   var values = List<Number>(), sum = Number.of(0), weights = Number.of(0)
   for index, operand in operands {
@@ -103,6 +107,18 @@ fn calculate_plainly(calculation: Calculation, operands: [Tracked]) -> Number? {
     }
     else => sum
   }
+}
+
+fn plain_percentage(operands: [Tracked], limit: Number) -> Number? {
+  var over = 0
+  for operand in operands {
+    verdict = operand.amount.verdict(limit)
+    if verdict is :over or (verdict.may_be_over and (try operand.plain).compare(limit) > 0) {
+      over += 1
+    }
+  }
+
+  Number.fraction(100 * over, operands.size)
 }
 
 // Returns every input and every result.
@@ -233,8 +249,9 @@ test "counts stay exact, however often a result is used again" (
   var amount = Input { kind, limit: Decimal { units: 1, places: 0 } }.amount()
   var uses = Number.of(1)
   for round in 0..130 {
+    // A percentage can be exactly 0, which is refused as a divisor, so that round adds.
     amount = calculate(calculations[round % calculations.size], [amount, amount])
-      else panic("no divisor is exactly 0")
+      else zero_plus_itself(amount)
     uses = uses.plus(uses)
   }
 
@@ -248,4 +265,9 @@ test "counts stay exact, however often a result is used again" (
   for index, count in counts {
     expect number("{count}") == if index == own { uses } else { Number.of(0) }
   }
+}
+
+fn zero_plus_itself(amount: Amount) -> Amount {
+  expect amount.bounds.exact() == Number.of(0)
+  amount.plus(amount)
 }

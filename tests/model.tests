@@ -170,6 +170,19 @@ test "interpolated percentiles" (inputs: Inputs, p: Percent) {
   check(readings.percentile(amounts(inputs), Number.of(p), :interpolated), inputs, answers)
 }
 
+test "percentages over a limit" (inputs: Inputs, limit: Small) {
+  answers = worlds(inputs).map(world => {
+    Quotient { top: 100 * world.count(value => value > limit * unit), bottom: world.size }
+  })
+
+  found = readings.percentage_over(amounts(inputs), Number.of(limit))
+
+  // In tens of percent, all of its values are among the limits that are tried.
+  tens = answers.map(answer => Quotient { ..answer, bottom: answer.bottom * 10 })
+  tenth = Number.fraction(1, 10) else panic("10 isn't 0")
+  check(found?.times(tenth), inputs, tens)
+}
+
 test "ratios of any two readings" {
   var all = List<Input>()
   for kind in Kind.all {
