@@ -8,7 +8,7 @@ import ./fraction { Fraction, cancels, chain, order, whole }
 import ./gcd { Pair, bezout, cofactors, gcd, greatest_divisor, ignores_signs, mutual_multiples }
 
 // Always in lowest terms, so that == compares values.
-pub type Number { numerator: Integer, denominator: Integer }
+pub type Number { internal readonly numerator: Integer, internal readonly denominator: Integer }
   claim @denominator.value() > 0
   claim gcd(@numerator.value(), @denominator.value()) == 1
 

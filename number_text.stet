@@ -53,13 +53,13 @@ fn shifted(take digits: Integer, exponent: Int) -> Number {
   Number { numerator: digits.mul(power), denominator: Integer.from_int(1) }
 }
 
-fn power_of_ten(exponent: Size) -> Integer {
+internal fn power_of_ten(exponent: Size) -> Integer {
   claim result.value() > 0
 
   Integer.from_int(10).pow(exponent)
 }
 
-fn reduced(numerator: Integer, denominator: Integer) -> Number {
+internal fn reduced(numerator: Integer, denominator: Integer) -> Number {
   proved require denominator.value() > 0
   claim result.value().equals(Fraction { top: numerator.value(), bottom: denominator.value() })
 

@@ -11,6 +11,7 @@ import ./fraction { order, whole }
 import ./number
 import ./ranks { Ranks }
 import ./reading
+import ./root
 import ./stand_in
 
 pub type Amount = amount.Amount
@@ -20,6 +21,7 @@ pub type Count = amount.Count
 pub type Number = number.Number
 pub type NumberError = number.NumberError
 pub type Digits = number.Digits
+pub type Root = root.Root
 
 pub type Reading = reading.Reading
 pub type Instrument = reading.Instrument

@@ -1,0 +1,84 @@
+// The nth root of a product. It's seldom a fraction, so it's kept as the product, and compared with
+// the nth power of a number.
+
+import big { Integer }
+import ./bounds { Bounds, Edge }
+import ./number { Digits, Number, default_digits }
+import ./whole_root { whole_root }
+
+// The product is top / bottom. It isn't reduced, since that takes far longer than multiplying, so
+// roots have no ==.
+pub type Root { top: Integer, bottom: Integer, degree: Size }
+  claim @top.value() >= 0 and @bottom.value() > 0 and @degree >= 1
+
+internal fn Root.zero(degree: Size) -> Root {
+  require degree >= 1
+
+  Root { top: Integer.from_int(0), bottom: Integer.from_int(1), degree }
+}
+
+// The geometric mean of some numbers.
+internal fn Root.of_product(factors: [Number]) -> Root {
+  require not factors.is_empty(), factors.all(each => each.sign() >= 0)
+
+  (top, bottom) = multiplied(factors)
+  Root { top, bottom, degree: factors.size }
+}
+
+// Works by halves, so that only the last few multiplications are of huge numbers.
+fn multiplied(factors: [Number]) -> (Integer, Integer) {
+  require not factors.is_empty()
+  decreases factors.size
+
+  if factors.size == 1 { return (factors[0].numerator, factors[0].denominator) }
+  middle = factors.size / 2
+  first = multiplied(factors[..middle])
+  second = multiplied(factors[middle..])
+  (first.0.mul(second.0), first.1.mul(second.1))
+}
+
+// Returns -1, 0 or 1, as the root is less than, equal to or greater than the number. It's exact,
+// however close they are.
+pub fn Root.compare(self, other: Number) -> Int {
+  if other.sign() < 0 { return 1 }
+  @top.mul(other.denominator.pow(@degree)).compare(other.numerator.pow(@degree).mul(@bottom))
+}
+
+// Rounds the root down and up to some significant digits. The bounds are exact if it fits those.
+pub fn Root.bounds(self, digits: Digits = default_digits) -> Bounds {
+  (below, above) = @neighbors(digits)
+  is_closed = below == above
+  close = Bounds.between(Edge { at: below, is_closed }, Edge { at: above, is_closed })
+    else panic("the neighbors are in order")
+  close.rounded(digits)
+}
+
+// Writes the nearest decimal, and says so if that isn't exact, as in "about 2.44949".
+pub fn Root.describe(self, digits: Digits = default_digits) -> Text {
+  (below, above) = @neighbors(digits)
+  between = below.plus(above).divided_by(Number.of(2)) else panic("2 isn't 0")
+  between.describe(digits)
+}
+
+pub Root is Shown {
+  fn text(self) -> Text { @describe() }
+}
+
+// Returns the decimals on either side of the root, or the root twice if it's one of them. They have
+// at least one digit more than rounding keeps, so all that lies between them rounds as the root
+// does.
+fn Root.neighbors(self, digits: Digits) -> (Number, Number) {
+  // It takes more than three bits to put one more 0 after the point.
+  missing_bits = max(@bottom.magnitude.bit_length() - @top.magnitude.bit_length() + 1, 0)
+  places = Int(digits) + missing_bits.ceil_div(3 * @degree)
+
+  scale = number.power_of_ten(places)
+  scaled = @top.mul(scale.pow(@degree)).div_rounded(@bottom, :floor) else panic("bottom is above 0")
+  units = whole_root(scaled, @degree)
+  below = number.reduced(units, scale)
+  if @compare(below) == 0 {
+    (below, below)
+  } else {
+    (below, number.reduced(units.add_int(1), scale))
+  }
+}
