@@ -192,7 +192,7 @@ pub fn Bounds.is_only_zero(self) -> Bool { @is_never_negative() and @is_never_po
 
 fn Bounds.is_never_positive(self) -> Bool { @high is some(high) and high.at.sign() <= 0 }
 
-fn Bounds.is_never_negative(self) -> Bool { @low is some(low) and low.at.sign() >= 0 }
+internal fn Bounds.is_never_negative(self) -> Bool { @low is some(low) and low.at.sign() >= 0 }
 
 fn Bounds.negated(self) -> Bounds {
   claim every x: Fraction { result.holds(x.negated()) == @holds(x) } by {
@@ -367,7 +367,7 @@ pub fn Bounds.verdict(self, limit: Number) -> Verdict {
   verdict_for(may_be_under, @contains(limit), may_be_over)
 }
 
-table verdict_for(may_be_under: Bool, may_be_at: Bool, may_be_over: Bool) -> Verdict {
+internal table verdict_for(may_be_under: Bool, may_be_at: Bool, may_be_over: Bool) -> Verdict {
   true  | _     | true  => :undecided
   true  | false | false => :under
   true  | true  | false => :at_or_under

@@ -3,7 +3,15 @@
 
 pub module
 
-part blend, median, percentage, percentile, report, totals, proofs/blend, proofs/totals
+part blend
+part geometric_mean
+part median
+part percentage
+part percentile
+part report
+part totals
+part proofs/blend
+part proofs/totals
 
 import ./amount
 import ./bounds

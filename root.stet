@@ -44,6 +44,10 @@ pub fn Root.compare(self, other: Number) -> Int {
   @top.mul(other.denominator.pow(@degree)).compare(other.numerator.pow(@degree).mul(@bottom))
 }
 
+internal fn Root.has_same_product(self, other: Root) -> Bool {
+  @top.mul(other.bottom).compare(other.top.mul(@bottom)) == 0
+}
+
 // Rounds the root down and up to some significant digits. The bounds are exact if it fits those.
 pub fn Root.bounds(self, digits: Digits = default_digits) -> Bounds {
   (below, above) = @neighbors(digits)

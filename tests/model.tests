@@ -56,9 +56,14 @@ fn worlds(inputs: [Input]) -> List<List<Int>> {
 }
 
 fn agreed_verdict(answers: [Quotient], twelfths: Int) -> Verdict {
-  is_under = answers.any(answer => answer.top * 12 < answer.bottom * twelfths)
-  is_at = answers.any(answer => answer.top * 12 == answer.bottom * twelfths)
-  is_over = answers.any(answer => answer.top * 12 > answer.bottom * twelfths)
+  verdict_from(
+    is_under: answers.any(answer => answer.top * 12 < answer.bottom * twelfths),
+    is_at: answers.any(answer => answer.top * 12 == answer.bottom * twelfths),
+    is_over: answers.any(answer => answer.top * 12 > answer.bottom * twelfths),
+  )
+}
+
+fn verdict_from(is_under: Bool, is_at: Bool, is_over: Bool) -> Verdict {
   if is_under and is_over { return :undecided }
   if is_under {
     return if is_at { :at_or_under } else { :under }
@@ -86,7 +91,11 @@ fn check(result: Amount?, inputs: [Input], answers: [Quotient]) {
     if amount.bounds.high is some(high) { expect substitute.value.compare(high.at) <= 0 }
   }
 
-  expect amount.counts == Counts(
+  expect amount.counts == counts(inputs)
+}
+
+fn counts(inputs: [Input]) -> Counts {
+  Counts(
     measured: inputs.count(input => input.kind is :measured),
     too_low: inputs.count(input => input.kind is :less_than | :at_most),
     too_high: inputs.count(input => input.kind is :more_than | :at_least),
@@ -181,6 +190,43 @@ test "percentages over a limit" (inputs: Inputs, limit: Small) {
   tens = answers.map(answer => Quotient { ..answer, bottom: answer.bottom * 10 })
   tenth = Number.fraction(1, 10) else panic("10 isn't 0")
   check(found?.times(tenth), inputs, tens)
+}
+
+test "geometric means" (drawn: Inputs) {
+  if drawn.find_where(input => input.true_values().any(value => value < 0)) is some(first) {
+    expect readings.geometric_mean(amounts(drawn)) fails :could_be_negative(index)
+      and index == first
+  }
+
+  inputs = drawn.map(input => input.unsigned())
+  found = readings.geometric_mean(amounts(inputs)) else panic("there are inputs")
+  expect found.counts == counts(inputs)
+
+  products = worlds(inputs).map(world => product(world, unit))
+  expect (found.exact() is not none) == products.all(each => each == products[0])
+  for twelfths in 0..=48 {
+    power = product(List.filled(inputs.size, twelfths), 12)
+    comparisons = products.map(each => each.compare(power))
+    expect found.verdict(Number.fraction(twelfths, 12) else panic("12 isn't 0"))
+      == verdict_from(comparisons.has(-1), comparisons.has(0), comparisons.has(1))
+  }
+
+  expect found.verdict(Number.of(-1)) == :over
+}
+
+// A reading like this one that can't be negative.
+fn Input.unsigned(self) -> Input {
+  limit = if @kind is :less_than and @limit == 0 { 1 } else { @limit.abs() }
+  Input { ..self, limit, is_signed: false }
+}
+
+fn product(tops: [Int], bottom: Int) -> Number {
+  var all = Number.of(1)
+  for top in tops {
+    all = all.times(Number.fraction(top, bottom) else panic("it isn't 0"))
+  }
+
+  all
 }
 
 test "ratios of any two readings" {
