@@ -6,7 +6,12 @@
 part of readings
 
 // It isn't an Amount, since its ends are seldom fractions.
-pub type GeometricMean { low: RootEdge, high: RootEdge?, pub readonly counts: Counts }
+pub type GeometricMean {
+  low: RootEdge,
+  high: RootEdge?,
+  pub readonly counts: Counts,
+  stand_ins: List<Root?>,  // one for each convention
+}
 
 data RootEdge { at: Root, is_closed: Bool }
 
@@ -31,7 +36,12 @@ pub fn geometric_mean(amounts: [Amount]) -> GeometricMean? fails GeometricMeanEr
     low: root_edge(amounts.map(each => each.bounds.low)) else panic("each amount has a low end"),
     high: root_edge(amounts.map(each => each.bounds.high)),
     counts: total_counts(amounts),
+    stand_ins: Convention.all.map(each => substituted_root(amounts, each)),
   }
+}
+
+fn substituted_root(amounts: [Amount], convention: Convention) -> Root? {
+  Root.of_product(try substituted_each(amounts, convention))
 }
 
 // Takes the geometric mean of one side's ends.
@@ -86,6 +96,12 @@ pub fn GeometricMean.measured(self) -> Root { @exact() else Root.zero(1) }
 // The portion that wasn't measured, rounded as the bounds are.
 pub fn GeometricMean.unknown(self, digits: Digits = number.default_digits) -> Bounds {
   if @exact() is none { @bounds(digits) } else { Bounds.exactly(Number.of(0)) }
+}
+
+// Returns the geometric mean of the entries' stand-ins, or none if one of them has none. An exact
+// mean is its own stand-in.
+pub fn GeometricMean.stand_in(self, convention: Convention) -> RootSubstitute? {
+  RootSubstitute { value: try (@exact() else @stand_ins[Int(convention)]), convention }
 }
 
 // Puts the bounds in words. If only one value is possible, it writes that.

@@ -42,6 +42,7 @@ pub type Verdict = bounds.Verdict
 
 pub type Convention = stand_in.Convention
 pub type Substitute = stand_in.Substitute
+pub type RootSubstitute = stand_in.RootSubstitute
 
 // Only claims use this.
 pub type Fraction = fraction.Fraction

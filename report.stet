@@ -1,4 +1,4 @@
-// A few lines that tell a reader what is and isn't known about an amount.
+// A few lines that tell a reader what is and isn't known about a result.
 
 part of readings
 
@@ -8,23 +8,27 @@ pub data ReportOptions {
   digits: Digits = number.default_digits,
 }
 
-// The verdict comes from the exact bounds, whatever the digits and the stand-ins are.
-pub fn report(subject: Amount, options: ReportOptions = ReportOptions {}) -> Text {
+// Reports on an Amount or a GeometricMean. The verdict comes from the exact bounds, whatever the
+// digits and the stand-ins are.
+pub fn report(subject: any Reportable, options: ReportOptions = ReportOptions {}) -> Text {
+  found = subject.findings(options.digits)
   var lines: List<Text> = [
-    "Result:   {subject.bounds.describe(options.digits)}",
-    "Measured: {subject.measured.describe(options.digits)}",
-    "Unknown:  {subject.unknown().describe(options.digits)}",
-    "Inputs:   {subject.counts}",
+    "Result:   {found.result}",
+    "Measured: {found.measured}",
+    "Unknown:  {found.unknown.describe(options.digits)}",
+    "Inputs:   {found.counts}",
   ]
 
   if options.limit is some(limit) {
-    lines.push("Verdict:  {verdict_words(subject.verdict(limit), limit)}")
+    lines.push("Verdict:  {verdict_words(subject.verdict_against(limit), limit)}")
   }
 
   // An exact result has no unknown portion to stand in for.
-  if subject.bounds.exact() is none {
+  if found.unknown.exact() is none {
     for convention in options.stand_ins {
-      lines.push("Assumed:  {stand_in_words(subject, convention, options.digits)}")
+      words = subject.stand_in_words(convention, options.digits)
+        else "no stand-in with too low as {convention.words}"
+      lines.push("Assumed:  {words}")
     }
   }
 
@@ -39,8 +43,44 @@ fn verdict_words(verdict: Verdict, limit: Number) -> Text {
   "{verdict} the limit of {limit}"
 }
 
-fn stand_in_words(subject: Amount, convention: Convention, digits: Digits) -> Text {
-  substitute =
-    subject.stand_in(convention) else return "no stand-in with too low as {convention.words}"
-  substitute.describe(digits)
+trait Reportable {
+  findings(self, digits: Digits) -> Findings
+  verdict_against(self, limit: Number) -> Verdict
+  stand_in_words(self, convention: Convention, digits: Digits) -> Text?
+}
+
+data Findings { result: Text, measured: Text, unknown: Bounds, counts: Counts }
+
+pub amount.Amount is Reportable {
+  fn findings(self, digits: Digits) -> Findings {
+    Findings {
+      result: @bounds.describe(digits),
+      measured: @measured.describe(digits),
+      unknown: @unknown(),
+      counts: @counts,
+    }
+  }
+
+  fn verdict_against(self, limit: Number) -> Verdict { @verdict(limit) }
+
+  fn stand_in_words(self, convention: Convention, digits: Digits) -> Text? {
+    @stand_in(convention)?.describe(digits)
+  }
+}
+
+pub GeometricMean is Reportable {
+  fn findings(self, digits: Digits) -> Findings {
+    Findings {
+      result: @describe(digits),
+      measured: @measured().describe(digits),
+      unknown: @unknown(digits),
+      counts: @counts,
+    }
+  }
+
+  fn verdict_against(self, limit: Number) -> Verdict { @verdict(limit) }
+
+  fn stand_in_words(self, convention: Convention, digits: Digits) -> Text? {
+    @stand_in(convention)?.describe(digits)
+  }
 }

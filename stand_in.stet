@@ -1,6 +1,7 @@
 // The conventional numbers that are put in place of readings beyond a limit.
 
 import ./number { Digits, Number, default_digits }
+import ./root { Root }
 
 // What's put in place of a reading that's too low. One that's too high is always given its limit.
 // The square root of 2 isn't a fraction, so that share is rounded to eight digits.
@@ -16,11 +17,26 @@ pub table Convention  | share: Str   | words: Str {
 pub data Substitute { value: Number, convention: Convention }
 
 pub fn Substitute.describe(self, digits: Digits = default_digits) -> Text {
-  "stand-in {@value.describe(digits)} (too low as {@convention.words}, too high as the limit)"
+  @convention.mark(@value.describe(digits))
 }
 
 pub Substitute is Shown {
   fn text(self) -> Text { @describe() }
+}
+
+// The same for a geometric mean.
+pub data RootSubstitute { value: Root, convention: Convention }
+
+pub fn RootSubstitute.describe(self, digits: Digits = default_digits) -> Text {
+  @convention.mark(@value.describe(digits))
+}
+
+pub RootSubstitute is Shown {
+  fn text(self) -> Text { @describe() }
+}
+
+fn Convention.mark(self, value: Str) -> Text {
+  "stand-in {value} (too low as {@words}, too high as the limit)"
 }
 
 const shares: List<Number> =

@@ -194,6 +194,35 @@ test "a report is true of the amount, at any number of digits" (
   }
 }
 
+test "a geometric mean of copies of a result is reported as that result is" (
+  inputs: Inputs,
+  steps: Steps,
+  copies: Arity,
+  digits: FewDigits,
+) {
+  for result in run(inputs, steps, :zero) {
+    if result.amount.verdict(Number.of(0)).may_be_under {
+      expect readings.geometric_mean([result.amount]) fails :could_be_negative(0)
+      continue
+    }
+
+    found =
+      readings.geometric_mean(List.filled(copies, result.amount)) else panic("there are inputs")
+    expect found.bounds(digits) == result.amount.bounds.rounded(digits)
+    for limit in telling_limits(result.amount) {
+      options = ReportOptions { limit, digits, stand_ins: copy Convention.all }
+      expect shared_lines(report(found, options)) == shared_lines(report(result.amount, options))
+    }
+  }
+}
+
+// A geometric mean has its own rule for the measured portion, and counts each copy.
+fn shared_lines(text: Str) -> Text {
+  text.lines()
+    .filter(line => ["Result:", "Verdict:", "Assumed:"].any(label => line.starts_with(label)))
+    .join("\n")
+}
+
 // Each end, and numbers too close to it for the digits to tell apart.
 fn telling_limits(subject: Amount) -> List<Number> {
   ends = [subject.bounds.low, subject.bounds.high].map(end => end?.at else subject.measured)

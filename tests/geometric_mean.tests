@@ -1,5 +1,7 @@
-import readings { Counts, GeometricMean, Number, geometric_mean, parse, total }
-import ./helpers { amounts, interval, number, signed }
+import readings {
+  Counts, GeometricMean, Number, ReportOptions, geometric_mean, parse, report, total,
+}
+import ./helpers { amounts, interval, number, report_line, signed }
 
 fn mean_of(text: Str) -> GeometricMean {
   geometric_mean(amounts(text)) else panic("there are no inputs")
@@ -71,3 +73,38 @@ test "the first entry that could be negative is refused, even beside a 0" {
 }
 
 expect geometric_mean([]) is none
+
+test "a report on a geometric mean is laid out like any other" {
+  options = ReportOptions { limit: number("90"), stand_ins: [:half_limit] }
+  expect report(mean_of("<10 100 1,000"), options) == """
+    Result:   at least 0 and less than 100
+    Measured: 0
+    Unknown:  at least 0 and less than 100
+    Inputs:   2 measured, 1 too low, 0 too high
+    Verdict:  undecided, as it could be under or over the limit of 90
+    Assumed:  stand-in about 79.3701 (too low as half the limit, too high as the limit)
+    """
+}
+
+test "a report on an exact root has no stand-in, and its rounding leaves the verdict alone" {
+  options = ReportOptions { limit: number("2.44949"), stand_ins: [:half_limit] }
+  expect report(mean_of("2 3"), options) == """
+    Result:   about 2.44949
+    Measured: about 2.44949
+    Unknown:  0
+    Inputs:   2 measured, 0 too low, 0 too high
+    Verdict:  under the limit of 2.44949
+    """
+}
+
+test "there's no stand-in if an entry has none, unless the mean is exact" {
+  more_than_ten = parse("5").divided_by(parse("<0.5")) else panic("the divisor isn't 0")
+  found = geometric_mean([more_than_ten, parse("5")]) else panic("there are inputs")
+  expect report_line(report(found, ReportOptions { stand_ins: [:zero] }), "Assumed:")
+    == "no stand-in with too low as 0"
+  expect found.stand_in(:half_limit).map(each => "{each}")
+    == "stand-in 10 (too low as half the limit, too high as the limit)"
+
+  zero = geometric_mean([more_than_ten, parse("0")]) else panic("there are inputs")
+  expect zero.stand_in(:zero)?.value.describe() == "0"
+}
