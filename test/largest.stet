@@ -1,0 +1,49 @@
+// Runs the longest lists that are promised to take seconds, and checks their answers.
+
+import readings { Amount, Convention, Number, ReportOptions }
+
+type Failed { why: Text }
+
+// The numbers from 1 to count, out of order. Those above the cutoff are too high to measure.
+fn samples(count: Size, cutoff: Int) -> List<Amount> {
+  List.filled_by(count, index => {
+    value = index * 7919 % count + 1
+    readings.parse(if value > cutoff { ">{cutoff}" } else { "{value}" })
+  })
+}
+
+fn check(name: Str, expected: Str, run: fn() -> Text fails Failed) {
+  start = Clock.monotonic()
+  found = run()
+  elapsed = Clock.monotonic() - start
+  Console.print("{name} took {elapsed}")
+  if not found.contains(expected) { fail Failed { why: "{name} gave {found}" } }
+  if elapsed > 1m { fail Failed { why: "{name} took over a minute" } }
+}
+
+fn main() {
+  million = samples(1_000_000, cutoff: 900_000)
+  check("a percentile", "Result:   more than 900,000\nMeasured: 810,000\n", () => {
+    found = readings.percentile(million, Number.of(90), :interpolated) catch _ { none }
+    readings.report(found else fail Failed { why: "there's no percentile" })
+  })
+
+  check("a percentage", "Result:   at least 0 and at most 10\n", () => {
+    found = readings.percentage_over(million, Number.of(950_000))
+    readings.report(found else fail Failed { why: "there's no percentage" })
+  })
+
+  // The low end is the 10,000th root of 10,000! × 0.9999, and this limit is its first 50 digits.
+  limit = Number.parse("3680.8271454099775553981359193896291994907939548188")
+  options = ReportOptions { limit, stand_ins: copy Convention.all, digits: 20 }
+  bacteria = samples(10_000, cutoff: 9_999)
+  expected = """
+    Unknown:  more than 3,680.8271454099775553
+    Inputs:   9999 measured, 0 too low, 1 too high
+    Verdict:  over the limit
+    """
+  check("a geometric mean", expected, () => {
+    found = readings.geometric_mean(bacteria) catch _ { none }
+    readings.report(found else fail Failed { why: "there's no geometric mean" }, options)
+  })
+}
