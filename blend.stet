@@ -110,9 +110,10 @@ spec fn is_among_blends(
   upper: Int,
   share: Fraction,
 ) -> Bool {
-  every side: bounds.Side {
-    every z: Fraction {
-      if within.holds(z) { blend_reaches(side, z, amounts, lower, upper, share) }
+  every z: Fraction {
+    if within.holds(z) {
+      blend_reaches(:low, z, amounts, lower, upper, share)
+        and blend_reaches(:high, z, amounts, lower, upper, share)
     }
   }
 }

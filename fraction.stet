@@ -41,6 +41,12 @@ pub spec fn Fraction.reciprocal(self) -> Fraction {
 
 pub spec fn Fraction.over(self, divisor: Fraction) -> Fraction { @times(divisor.reciprocal()) }
 
+pub spec fn Fraction.floor(self) -> Int { @top.floor_div(@bottom) }
+
+pub spec fn Fraction.ceiling(self) -> Int { @top.ceil_div(@bottom) }
+
+pub spec fn Fraction.past_floor(self) -> Fraction { @minus(whole(@floor())) }
+
 pub proof fn cancels(reduced: Fraction, factor: Int, unreduced: Fraction) {
   require unreduced.top == reduced.top * factor, unreduced.bottom == reduced.bottom * factor
 
@@ -168,6 +174,20 @@ pub proof fn equal_products(product: Fraction, x: Fraction, y: Fraction, a: Frac
 pub proof fn equal_reciprocals(a: Fraction, b: Fraction) {
   require a.equals(b)
   claim a.top.sign() == b.top.sign() and a.reciprocal().equals(b.reciprocal())
+}
+
+pub proof fn equal_roundings(a: Fraction, b: Fraction) {
+  require a.equals(b)
+  claim a.floor() == b.floor() and a.ceiling() == b.ceiling()
+
+  prove every n: Int { order(whole(n), a) == order(whole(n), b) } by {
+    compare_alike(whole(n), a, b)
+  }
+
+  compare_alike(whole(a.floor()), a, b)
+  compare_alike(whole(b.floor()), a, b)
+  compare_alike(whole(a.ceiling()), a, b)
+  compare_alike(whole(b.ceiling()), a, b)
 }
 
 // A larger positive divisor takes a quotient closer to 0.

@@ -147,6 +147,9 @@ pub fn Number.divided_by(self, divisor: Number) -> Number? {
 
 // The number has to fit in an Int.
 internal fn Number.to_whole(self, rounding: Round) -> Int {
+  claim if rounding is :floor { result == @value().floor() }
+  claim if rounding is :ceiling { result == @value().ceiling() }
+
   rounded = @numerator.div_rounded(@denominator, rounding) else panic("a denominator is never 0")
   rounded.to_int() else panic("the number fits in an Int")
 }

@@ -10,8 +10,11 @@ import ./amount { Amount, could_be }
 import ./bounds { Bounds, Verdict }
 import ./fraction { Fraction, order, whole }
 import ./number { Number }
+import ./ranks { has_rank }
 import ./reading { Reading, Scale }
-import ./readings { Weighted, amounts_of, are_middle, are_possible, sum_of, weighted_sum_of }
+import ./readings {
+  PercentileMethod, Weighted, amounts_of, are_middle, are_possible, sum_of, weighted_sum_of,
+}
 
 // Whether the verdict says this much or more. So "under" also says "at or under".
 spec fn says(verdict: Verdict, statement: Verdict) -> Bool {
@@ -136,6 +139,46 @@ pub proof fn verdict_on_median(amounts: [Amount], limit: Number, statement: Verd
 
   if readings.median(amounts) returns some(found) {
     median_decides(found.bounds, amounts, limit, statement)
+  }
+}
+
+pub proof fn verdict_on_percentile(
+  amounts: [Amount],
+  p: Number,
+  method: PercentileMethod,
+  limit: Number,
+  statement: Verdict,
+) {
+  spec position = readings.percentile_position(amounts.size, p.value(), method)
+
+  claim if readings.percentile(amounts, p, method) returns some(found)
+      and found.verdict(limit) returns verdict {
+    says(verdict, statement) == is_true_at(statement, amounts, position, limit)
+  }
+
+  if readings.percentile(amounts, p, method) returns some(found) {
+    bounds_decide(found, limit, statement)
+    position_decides(found, amounts, position, limit, statement)
+  }
+}
+
+// Whether the statement is true of the value at this position, whatever the true values are.
+spec fn is_true_at(
+  statement: Verdict,
+  amounts: [Amount],
+  position: Fraction,
+  limit: Number,
+) -> Bool {
+  every xs: List<Fraction> {
+    every a: Fraction {
+      every b: Fraction {
+        if are_possible(xs, amounts)
+            and has_rank(a, xs, position.floor() - 1)
+            and has_rank(b, xs, position.ceiling() - 1) {
+          is_true_of(statement, readings.blended(a, b, position.past_floor()), limit)
+        }
+      }
+    }
   }
 }
 

@@ -28,6 +28,8 @@ internal fn Root.of_product(factors: [Number]) -> Root {
 // Works by halves, so that only the last few multiplications are of huge numbers.
 fn multiplied(factors: [Number]) -> (Integer, Integer) {
   require not factors.is_empty()
+  claim result.1.value() > 0
+  claim if factors.all(each => each.sign() >= 0) { result.0.value() >= 0 }
   decreases factors.size
 
   if factors.size == 1 { return (factors[0].numerator, factors[0].denominator) }

@@ -213,3 +213,68 @@ proof fn halves_make_median(amounts: [Amount], found: Bounds) {
 proof fn halves_add(a: Fraction, b: Fraction) {
   claim blended(a, b, whole(2).reciprocal()).equals(a.plus(b).over(whole(2)))
 }
+
+// The code's position is in lowest terms, and the claim's isn't.
+proof fn position_splits(position: Fraction, wanted: Fraction, share: Fraction) {
+  require position.equals(wanted), share.equals(position.past_floor())
+  claim position.floor() == wanted.floor() and position.ceiling() == wanted.ceiling()
+  claim is_share(share) and share.equals(wanted.past_floor())
+
+  fraction.equal_roundings(position, wanted)
+  back = whole(position.floor()).negated()
+  fraction.equal_sums(share, position, back, wanted, back)
+  prove is_share(position.past_floor())
+}
+
+proof fn equal_shares_blend_alike(
+  within: Bounds,
+  amounts: [Amount],
+  at: Ranks,
+  share: Fraction,
+  other: Fraction,
+) {
+  require share.equals(other)
+  require holds_blends(within, amounts, at.lower, at.upper, share)
+  require is_among_blends(within, amounts, at.lower, at.upper, share)
+
+  claim holds_blends(within, amounts, at.lower, at.upper, other) by {
+    prove every a: Fraction {
+      every b: Fraction {
+        if within.holds(blended(a, b, share)) { within.holds(blended(a, b, other)) }
+      }
+    } by {
+      equal_blends(a, b, share, other)
+      bounds.holds_equals(within, blended(a, b, share), blended(a, b, other))
+    }
+  }
+
+  claim is_among_blends(within, amounts, at.lower, at.upper, other) by {
+    prove every z: Fraction {
+      every a: Fraction {
+        every b: Fraction {
+          order(z, blended(a, b, share)) == order(z, blended(a, b, other))
+        }
+      }
+    } by {
+      equal_blends(a, b, share, other)
+      fraction.compare_alike(z, blended(a, b, share), blended(a, b, other))
+    }
+  }
+}
+
+proof fn equal_blends(a: Fraction, b: Fraction, share: Fraction, other: Fraction) {
+  require share.equals(other)
+  claim blended(a, b, share).equals(blended(a, b, other))
+
+  (rest, other_rest) = (whole(1).minus(share), whole(1).minus(other))
+  prove rest.equals(other_rest)
+  fraction.equal_products(a.times(rest), a, rest, a, other_rest)
+  fraction.equal_products(b.times(share), b, share, b, other)
+  fraction.equal_sums(
+    blended(a, b, share),
+    a.times(rest),
+    b.times(share),
+    a.times(other_rest),
+    b.times(other),
+  )
+}

@@ -103,6 +103,20 @@ proof fn median_decides(found: Bounds, amounts: [Amount], limit: Number, stateme
   neighbors_agree(limit.value())
 }
 
+proof fn position_decides(
+  found: Amount,
+  amounts: [Amount],
+  position: Fraction,
+  limit: Number,
+  statement: Verdict,
+) {
+  require readings.is_at_position(found, amounts, position)
+  claim is_true_within(statement, found.bounds, limit)
+    == is_true_at(statement, amounts, position, limit)
+
+  neighbors_agree(limit.value())
+}
+
 proof fn ratio_decides(
   ratio: Bounds,
   dividend: Bounds,

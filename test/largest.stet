@@ -2,7 +2,7 @@
 
 import readings { Amount, Convention, Number, ReportOptions }
 
-type Failed { why: Text }
+data Failed { why: Text }
 
 // The numbers from 1 to count, out of order. Those above the cutoff are too high to measure.
 fn samples(count: Size, cutoff: Int) -> List<Amount> {
