@@ -182,6 +182,27 @@ spec fn is_true_at(
   }
 }
 
+pub proof fn verdict_on_percentage(
+  amounts: [Amount],
+  threshold: Number,
+  limit: Number,
+  statement: Verdict,
+) {
+  claim if readings.percentage_over(amounts, threshold) returns some(found)
+      and found.verdict(limit) returns verdict {
+    says(verdict, statement) == every xs: List<Fraction> {
+      if are_possible(xs, amounts) {
+        is_true_of(statement, readings.percent_over(xs, threshold.value()), limit)
+      }
+    }
+  }
+
+  if readings.percentage_over(amounts, threshold) returns some(found) {
+    bounds_decide(found, limit, statement)
+    percentage_decides(found.bounds, amounts, threshold.value(), limit, statement)
+  }
+}
+
 pub proof fn verdict_on_ratio(
   dividend: Amount,
   divisor: Amount,

@@ -11,7 +11,7 @@ part percentile
 part report
 part totals
 part proofs/blend
-part proofs/totals
+part proofs/percentage, proofs/totals
 
 import ./amount
 import ./bounds

@@ -117,6 +117,23 @@ proof fn position_decides(
   neighbors_agree(limit.value())
 }
 
+proof fn percentage_decides(
+  found: Bounds,
+  amounts: [Amount],
+  threshold: Fraction,
+  limit: Number,
+  statement: Verdict,
+) {
+  require readings.spans_percentages(found, amounts, threshold)
+  claim is_true_within(statement, found, limit) == every xs: List<Fraction> {
+    if are_possible(xs, amounts) {
+      is_true_of(statement, readings.percent_over(xs, threshold), limit)
+    }
+  }
+
+  neighbors_agree(limit.value())
+}
+
 proof fn ratio_decides(
   ratio: Bounds,
   dividend: Bounds,
