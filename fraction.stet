@@ -1,6 +1,8 @@
 // Fractions as they're taught at school, with no limits and no reducing. Claims are written in
 // these terms, and none of it is ever run.
 
+import big { power }
+
 pub spec data Fraction { top: Int, bottom: Int } where bottom > 0
 
 pub spec fn whole(n: Int) -> Fraction { Fraction { top: n, bottom: 1 } }
@@ -46,6 +48,20 @@ pub spec fn Fraction.floor(self) -> Int { @top.floor_div(@bottom) }
 pub spec fn Fraction.ceiling(self) -> Int { @top.ceil_div(@bottom) }
 
 pub spec fn Fraction.past_floor(self) -> Fraction { @minus(whole(@floor())) }
+
+pub spec fn Fraction.to_power(self, n: Int) -> Fraction {
+  Fraction { top: power(@top, n), bottom: power(@bottom, n) }
+}
+
+pub spec fn product_of(xs: [Fraction]) -> Fraction {
+  last = xs.last() else return whole(1)
+  product_of(xs[..xs.size - 1]).times(last)
+}
+
+// Is -1, 0 or 1, as the product's nth root is less than, equal to or greater than x.
+pub spec fn root_order(product: Fraction, n: Int, x: Fraction) -> Int {
+  if x.top < 0 { 1 } else { order(product, x.to_power(n)) }
+}
 
 pub proof fn cancels(reduced: Fraction, factor: Int, unreduced: Fraction) {
   require unreduced.top == reduced.top * factor, unreduced.bottom == reduced.bottom * factor

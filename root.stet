@@ -1,18 +1,22 @@
 // The nth root of a product. It's seldom a fraction, so it's kept as the product, and compared with
 // the nth power of a number.
 
-import big { Integer }
+part proofs/root
+
+import big { Integer, power }
 import ./bounds { Bounds, Edge }
+import ./fraction { Fraction, order, product_of, root_order }
 import ./number { Digits, Number, default_digits }
-import ./whole_root { whole_root }
+import ./whole_root { powers_keep_order, powers_multiply, whole_root }
 
 // The product is top / bottom. It isn't reduced, since that takes far longer than multiplying, so
 // roots have no ==.
-pub type Root { top: Integer, bottom: Integer, degree: Size }
+pub type Root { top: Integer, bottom: Integer, internal readonly degree: Size }
   claim @top.value() >= 0 and @bottom.value() > 0 and @degree >= 1
 
 internal fn Root.zero(degree: Size) -> Root {
   require degree >= 1
+  claim result.degree == degree and result.product() == fraction.whole(0)
 
   Root { top: Integer.from_int(0), bottom: Integer.from_int(1), degree }
 }
@@ -20,6 +24,7 @@ internal fn Root.zero(degree: Size) -> Root {
 // The geometric mean of some numbers.
 internal fn Root.of_product(factors: [Number]) -> Root {
   require not factors.is_empty(), factors.all(each => each.sign() >= 0)
+  claim result.degree == factors.size and result.product() == product_of(values_of(factors))
 
   (top, bottom) = multiplied(factors)
   Root { top, bottom, degree: factors.size }
@@ -28,7 +33,8 @@ internal fn Root.of_product(factors: [Number]) -> Root {
 // Works by halves, so that only the last few multiplications are of huge numbers.
 fn multiplied(factors: [Number]) -> (Integer, Integer) {
   require not factors.is_empty()
-  claim result.1.value() > 0
+  claim result.0.value() == product_of(values_of(factors)).top
+  claim result.1.value() == product_of(values_of(factors)).bottom
   claim if factors.all(each => each.sign() >= 0) { result.0.value() >= 0 }
   decreases factors.size
 
@@ -36,27 +42,38 @@ fn multiplied(factors: [Number]) -> (Integer, Integer) {
   middle = factors.size / 2
   first = multiplied(factors[..middle])
   second = multiplied(factors[middle..])
+  proof factors_split(factors, middle)
   (first.0.mul(second.0), first.1.mul(second.1))
 }
 
 // Returns -1, 0 or 1, as the root is less than, equal to or greater than the number. It's exact,
 // however close they are.
 pub fn Root.compare(self, other: Number) -> Int {
+  claim result == root_order(@product(), @degree, other.value())
+
   if other.sign() < 0 { return 1 }
   @top.mul(other.denominator.pow(@degree)).compare(other.numerator.pow(@degree).mul(@bottom))
 }
 
 internal fn Root.has_same_product(self, other: Root) -> Bool {
+  claim result == @product().equals(other.product())
+
   @top.mul(other.bottom).compare(other.top.mul(@bottom)) == 0
 }
 
 // Rounds the root down and up to some significant digits. The bounds are exact if it fits those.
 pub fn Root.bounds(self, digits: Digits = default_digits) -> Bounds {
+  claim holds_root(result, @product(), @degree)
+
   (below, above) = @neighbors(digits)
+  proof below.equals_by_value(above)
+  proof roots_follow_numbers(@product(), @degree, below.value(), above.value())
   is_closed = below == above
   close = Bounds.between(Edge { at: below, is_closed }, Edge { at: above, is_closed })
     else panic("the neighbors are in order")
-  close.rounded(digits)
+  rounded = close.rounded(digits)
+  proof rounding_keeps_root(@product(), @degree, close, rounded)
+  rounded
 }
 
 // Writes the nearest decimal, and says so if that isn't exact, as in "about 2.44949".
@@ -74,6 +91,10 @@ pub Root is Shown {
 // at least one digit more than rounding keeps, so all that lies between them rounds as the root
 // does.
 fn Root.neighbors(self, digits: Digits) -> (Number, Number) {
+  spec from_below = root_order(@product(), @degree, result.0.value())
+
+  claim from_below >= 0 and root_order(@product(), @degree, result.1.value()) == -from_below
+
   // It takes more than three bits to put one more 0 after the point.
   missing_bits = max(@bottom.magnitude.bit_length() - @top.magnitude.bit_length() + 1, 0)
   places = Int(digits) + missing_bits.ceil_div(3 * @degree)
@@ -82,9 +103,30 @@ fn Root.neighbors(self, digits: Digits) -> (Number, Number) {
   scaled = @top.mul(scale.pow(@degree)).div_rounded(@bottom, :floor) else panic("bottom is above 0")
   units = whole_root(scaled, @degree)
   below = number.reduced(units, scale)
-  if @compare(below) == 0 {
-    (below, below)
-  } else {
-    (below, number.reduced(units.add_int(1), scale))
-  }
+  above = number.reduced(units.add_int(1), scale)
+  proof root_is_between(
+    @product(),
+    @degree,
+    scale.value(),
+    scaled.value(),
+    units.value(),
+    below.value(),
+    above.value(),
+  )
+  if @compare(below) == 0 { (below, below) } else { (below, above) }
+}
+
+// The claims above are written in terms of these definitions, which are never compiled.
+
+pub spec fn Root.product(self) -> Fraction {
+  Fraction { top: @top.value(), bottom: @bottom.value() }
+}
+
+pub spec fn values_of(numbers: [Number]) -> [Fraction] { numbers.map(each => each.value()) }
+
+// Whether the product's nth root is within the bounds.
+pub spec fn holds_root(within: Bounds, product: Fraction, n: Int) -> Bool {
+  (within.low is not some(low) or root_order(product, n, low.at.value()) > -Int(low.is_closed))
+    and (within.high is not some(high)
+      or root_order(product, n, high.at.value()) < Int(high.is_closed))
 }
