@@ -12,6 +12,7 @@ pub type GeometricMean {
   pub readonly counts: Counts,
   stand_ins: List<Root?>,  // one for each convention
 }
+  claim if @high is some(end) { end.at.degree == @low.at.degree }
 
 data RootEdge { at: Root, is_closed: Bool }
 
@@ -27,17 +28,29 @@ pub GeometricMeanError is Shown {
 // The nth root of the product of n amounts. Fails with the index of the first one that could be
 // negative. Returns none if there are no amounts.
 pub fn geometric_mean(amounts: [Amount]) -> GeometricMean? fails GeometricMeanError {
+  claim fails == amounts.any(each => could_be_negative(each.bounds))
+  claim if fails :could_be_negative(index) {
+    amounts.find_where(each => could_be_negative(each.bounds)) == index
+  }
+
+  claim if succeeds { (result is none) == amounts.is_empty() }
+  claim if succeeds and result is some(found) {
+    counts_all(found.counts, amounts)
+      and found.degree() == amounts.size
+      and found.spans_products(amounts)
+  }
+
   if amounts.find_where(each => not each.bounds.is_never_negative()) is some(index) {
     fail :could_be_negative(index)
   }
 
   if amounts.is_empty() { return none }
-  GeometricMean {
-    low: root_edge(amounts.map(each => each.bounds.low)) else panic("each amount has a low end"),
-    high: root_edge(amounts.map(each => each.bounds.high)),
-    counts: total_counts(amounts),
-    stand_ins: Convention.all.map(each => substituted_root(amounts, each)),
-  }
+  low = root_edge(amounts.map(each => each.bounds.low)) else panic("each amount has a low end")
+  high = root_edge(amounts.map(each => each.bounds.high))
+  stand_ins = Convention.all.map(each => substituted_root(amounts, each))
+  found = GeometricMean { low, high, counts: total_counts(amounts), stand_ins }
+  proof ends_span_products(found, amounts)
+  found
 }
 
 fn substituted_root(amounts: [Amount], convention: Convention) -> Root? {
@@ -48,13 +61,20 @@ fn substituted_root(amounts: [Amount], convention: Convention) -> Root? {
 fn root_edge(ends: [Edge?]) -> RootEdge? {
   require not ends.is_empty()
 
+  claim if result is some(end) { end.at.degree == ends.size }
+  claim before_root(result) == end_of_product(ends) by { product_end_at_once(ends) }
+
   // A factor of 0 makes the product 0 whatever the others are, even if they have no bound.
-  if ends.any(end => end is some(edge) and edge.is_closed and edge.at.sign() == 0) {
+  if ends.any(end => is_closed_at_zero(end)) {
     return RootEdge { at: Root.zero(ends.size), is_closed: true }
   }
 
   var factors = List<Number>(), is_closed = true
-  for end in ends {
+  for index, end in ends {
+    invariant ends[..index].all(each => each is not none)
+    invariant root.values_of(factors) == end_values(ends[..index])
+    invariant is_closed == ends[..index].all(each => each is some(edge) and edge.is_closed)
+
     edge = try end
     factors.push(edge.at)
     is_closed = is_closed and edge.is_closed
@@ -63,8 +83,22 @@ fn root_edge(ends: [Edge?]) -> RootEdge? {
   RootEdge { at: Root.of_product(factors), is_closed }
 }
 
+fn is_closed_at_zero(end: Edge?) -> Bool {
+  end is some(edge) and edge.is_closed and edge.at.sign() == 0
+}
+
 // Compares every value that the mean could have with a limit. Nothing is rounded.
 pub fn GeometricMean.verdict(self, limit: Number) -> Verdict {
+  claim every x: Fraction {
+    if @holds_product(x) {
+      result.allows(fraction.root_order(x, @degree(), limit.value()))
+    }
+  } by {
+    power = limit.value().to_power(@degree())
+    fraction.chain(x, @low.at.product(), power)
+    if @high is some(end) { fraction.chain(x, end.at.product(), power) }
+  }
+
   low = @low.at.compare(limit)
   high = if @high is some(end) { end.at.compare(limit) } else { 1 }
   is_within_low = low < 0 or (low == 0 and @low.is_closed)
@@ -74,6 +108,18 @@ pub fn GeometricMean.verdict(self, limit: Number) -> Verdict {
 
 // Rounds each end outward to some significant digits, so that no possible value is left out.
 pub fn GeometricMean.bounds(self, digits: Digits = number.default_digits) -> Bounds {
+  claim every product: Fraction {
+    if @holds_product(product) { root.holds_root(result, product, @degree()) }
+  } by {
+    if result.low is some(end) {
+      fraction.chain(product, @low.at.product(), end.at.value().to_power(@degree()))
+    }
+
+    if result.high is some(end) and @high is some(own) {
+      fraction.chain(product, own.at.product(), end.at.value().to_power(@degree()))
+    }
+  }
+
   low = @low.rounded(:low, digits)
   high = if @high is some(end) { end.rounded(:high, digits) } else { none }
   Bounds.between(low, high) else panic("rounding outward leaves room")
@@ -111,4 +157,48 @@ pub fn GeometricMean.describe(self, digits: Digits = number.default_digits) -> T
 
 pub GeometricMean is Shown {
   fn text(self) -> Text { @describe() }
+}
+
+// The claims above are written in terms of these definitions, which are never compiled.
+
+spec fn could_be_negative(within: Bounds) -> Bool {
+  within.low is not some(low) or low.at.value().top < 0
+}
+
+// The mean is this root of a product.
+pub spec fn GeometricMean.degree(self) -> Int { @low.at.degree }
+
+pub spec fn GeometricMean.holds_product(self, x: Fraction) -> Bool {
+  is_within(:low, x, before_root(@low)) and is_within(:high, x, before_root(@high))
+}
+
+// Whether it holds every possible product, and no end is further out than those reach.
+pub spec fn GeometricMean.spans_products(self, amounts: [Amount]) -> Bool {
+  (every xs: List<Fraction> {
+    if are_possible(xs, amounts) { @holds_product(fraction.product_of(xs)) }
+  })
+    and (every z: Fraction {
+      if is_within(:low, z, before_root(@low)) { product_reaches(:low, z, amounts) }
+    })
+    and (every z: Fraction {
+      if is_within(:high, z, before_root(@high)) { product_reaches(:high, z, amounts) }
+    })
+}
+
+spec fn product_reaches(side: bounds.Side, z: Fraction, amounts: [Amount]) -> Bool {
+  any xs: List<Fraction> {
+    are_possible(xs, amounts) and bounds.outward(side, fraction.product_of(xs), z) >= 0
+  }
+}
+
+spec data ProductEnd { at: Fraction, is_closed: Bool }
+
+spec fn before_root(end: RootEdge?) -> ProductEnd? {
+  edge = try end
+  ProductEnd { at: edge.at.product(), is_closed: edge.is_closed }
+}
+
+spec fn is_within(side: bounds.Side, x: Fraction, end: ProductEnd?) -> Bool {
+  edge = end else return true
+  bounds.outward(side, x, edge.at) < Int(edge.is_closed)
 }

@@ -8,7 +8,7 @@ part proofs/proved
 
 import ./amount { Amount, could_be }
 import ./bounds { Bounds, Verdict }
-import ./fraction { Fraction, order, whole }
+import ./fraction { Fraction, order, product_of, root_order, whole }
 import ./number { Number }
 import ./ranks { has_rank }
 import ./reading { Reading, Scale }
@@ -200,6 +200,21 @@ pub proof fn verdict_on_percentage(
   if readings.percentage_over(amounts, threshold) returns some(found) {
     bounds_decide(found, limit, statement)
     percentage_decides(found.bounds, amounts, threshold.value(), limit, statement)
+  }
+}
+
+pub proof fn verdict_on_geometric_mean(amounts: [Amount], limit: Number, statement: Verdict) {
+  claim if readings.geometric_mean(amounts) returns some(found)
+      and found.verdict(limit) returns verdict {
+    says(verdict, statement) == every xs: List<Fraction> {
+      if are_possible(xs, amounts) {
+        statement.allows(root_order(product_of(xs), amounts.size, limit.value()))
+      }
+    }
+  }
+
+  if readings.geometric_mean(amounts) returns some(found) {
+    readings.verdict_never_hedges(found, amounts, limit)
   }
 }
 

@@ -11,6 +11,7 @@ part percentile
 part report
 part totals
 part proofs/blend
+part proofs/geometric_mean
 part proofs/percentage, proofs/totals
 
 import ./amount
