@@ -60,6 +60,12 @@ Each of these gives another `Amount`, so they can be combined. Factors, weights 
 | `mean(amounts)`, `median(amounts)` | An average, or none for an empty list |
 | `weighted_mean(terms)` | An average. It fails if a weight is negative, or none is above 0. |
 | `a.divided_by(b)` | A ratio, or none if `b` is exactly 0. 5 over "<0.5" is more than 10. |
+| `percentile(amounts, p, method)` | The `p`th percentile, by `:nearest_rank` or `:interpolated` as in spreadsheets. It fails unless `p` is from 0 to 100. |
+| `minimum(amounts)`, `maximum(amounts)` | The 0th and 100th percentiles |
+| `percentage_over(amounts, limit)` | From the percentage that's certainly over the limit to the percentage that may be. Equal to the limit isn't over. |
+
+The last three rows give none for an empty list. To check that no more than 10% of samples are over
+410, take `percentage_over(samples, Number.of(410))`, and ask for its verdict against 10.
 
 Each use of an amount is treated as a separate reading. If you use one twice, as in a part divided by
 a total that includes it, it's counted twice, and the bounds are true but may be wider than needed.
@@ -79,42 +85,83 @@ In a loop they get wider with every step, so write a running average as
 **Not being `:over` doesn't mean passing.** To check that a limit isn't exceeded, write
 `not a.verdict(limit).may_be_over`.
 
-A million readings take about a second to total, five for a median, and 1 GB to hold. Totals of many
-ratios are slower, since their exact denominators grow: with six-digit divisors, 100,000 take three
-seconds and a million take a minute. `total` is much faster on those than `plus` in a loop.
+## Geometric means
+`geometric_mean(amounts)` gives the nth root of the product, or none for an empty list. It fails with
+`:could_be_negative(index)` at the first entry that could be below 0.
+
+**One "<1" keeps a geometric mean from ever being over a positive limit,** however high the other
+readings are. That reading could be 0, and then so could the mean. A stand-in doesn't change that.
+
+```stet
+samples = ["<10", "100", "1,000"].map(text => readings.parse(text))
+if readings.geometric_mean(samples) is some(mean) {
+  Console.print(readings.report(mean, ReportOptions { limit: Number.of(126) }))
+}
+```
+
+A root is seldom a fraction, so the result is a `GeometricMean`, which can't be used in further
+calculations.
+
+| Read | What it is |
+|-|-|
+| `g.verdict(limit)`, `g.counts`, `report(g, options)` | As for an `Amount`. The verdict is exact, however close the limit is. |
+| `g.bounds(digits)`, `g.unknown(digits)` | Bounds that are rounded outward, so take verdicts from `g` and not from these |
+| `g.exact()`, `g.measured()` | Its value if only one is possible. Otherwise there's none, and 0 was measured. |
+| `g.stand_in(convention)` | The geometric mean of the entries' stand-ins |
+
+The values in the last two rows are `Root`s, which have `describe(digits)`, `bounds(digits)` and an
+exact `compare(number)`.
+
+## Speed
+A million readings take about a second for a total or a percentage, five to seven for a median or a
+percentile, and 1 GB to hold. Totals of many ratios are slower, since their exact denominators grow:
+with six-digit divisors, 100,000 take three seconds and a million take a minute. `total` is much
+faster on those than `plus` in a loop.
+
+A report on the geometric mean of 10,000 readings takes under a second, with every stand-in, and one
+on a million takes 40. The time grows with the digits too: on 10,000 readings, a report to 1,000
+digits takes 13 seconds, and a limit of 5,000 digits takes six.
 
 ## What's proved
 - A reading's bounds hold exactly the values that it could stand for.
-- Whatever the true values are, their scaled value, sum, mean, weighted total, weighted mean, median
-  and ratio lie within the result's bounds. Rounding bounds never leaves a value out.
-- Those bounds are no wider than they have to be. A scaled value, sum, total or mean could be each
-  value within them. A median or a ratio could be as low, and as high, as each value within them.
+- Whatever the true values are, their scaled value, sum, mean, weighted total, weighted mean, median,
+  ratio, percentile, minimum, maximum, percentage over a limit and geometric mean lie within the
+  result's bounds. Rounding bounds never leaves a value out.
+- Before rounding, those bounds are no wider than they have to be. A scaled value, sum, total or mean
+  could be each value within them. The others could be as low, and as high, as each value within them.
 - The verdict on a reading, or on any one of those calculations, says "over", "at or under" and so on
   exactly when that's true whatever its inputs' true values are. So no stand-in can sway it.
-  proved.stet states this for each calculation.
+  proved.stet states this for each calculation, with the minimum and maximum as percentiles.
+- A percentile is refused exactly when `p` is out of range, and a geometric mean exactly when an entry
+  could be negative, with the first one's index. Otherwise those and a percentage give none only for
+  an empty list.
 - Every calculation counts each input once, as its own kind.
 - A reading beyond a limit has a measured portion of 0. That of a scaled value, total or mean is the
   same calculation on its inputs' measured portions. That of a ratio is the dividend's over an exact
-  divisor, and otherwise 0.
-- `unknown()` holds exactly the values that, added to the measured portion, are within the bounds.
-- `exact()` gives a value when the bounds hold just that one, and none when they hold more.
+  divisor, and otherwise 0. That of a percentage is its low end.
+- An `Amount`'s `unknown()` holds exactly the values that, added to the measured portion, are within the bounds.
+- `bounds.exact()` gives a value when the bounds hold just that one, and none when they hold more.
 - A `Number` is always in lowest terms, and two are `==` exactly when their values are equal.
 
 Where those proofs stop:
 - They're about calls that return, and rely on the claims of the `big` library.
 - They leave out a divisor's value of 0. So 5 over "<0.5" is over 10, though it may have no value.
 - They take each input of a calculation to be any value within its bounds, whatever the others are.
-  So a verdict is still true, but may be undecided needlessly, if you use an amount twice, or divide
-  by something that came from a ratio whose own divisor could be on either side of 0.
-- That a median's sort found the middle is checked on every call, which would panic if it hadn't.
-  Both of the claims on a median's bounds rest on that check.
+  So a verdict is still true, but may be undecided needlessly, if you use an amount twice, or if a
+  divisor's bounds cover values that it couldn't have. A percentage's can, and so can those of a ratio
+  whose own divisor could be on either side of 0.
+- That the sort for a median or a percentile found the right ranks is checked on every call, which
+  would panic if it hadn't. The claims on their bounds and verdicts rest on that check.
 
 ## What's only tested
 - Reading text, against examples and a grammar.
 - What a report prints: the words of the verdict and its limit, the words for bounds, "about", how
   close the rounding is, and how stand-ins are marked.
 - The values of stand-ins, against the same calculations on plain numbers.
-- A median's measured portion. The step that finds it for one middle value is proved to give that
-  value if it's exact, and otherwise 0 or the portion that all inputs with its bounds share.
+- A median's or a percentile's measured portion. The step that finds it for one position is proved to
+  give that value if it's exact, and otherwise 0 or the portion that all inputs with its bounds share.
+- That the interpolated 50th percentile is the median in every respect.
+- A geometric mean's `exact()`, `measured()` and `unknown()`, and that its bounds are rounded no
+  further than the digits need.
 - That all of an exact result counts as measured.
-- That long chains of calculations return, and that long totals don't take minutes.
+- That long chains of calculations return, and that long lists don't take minutes.
