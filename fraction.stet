@@ -196,10 +196,6 @@ pub proof fn equal_roundings(a: Fraction, b: Fraction) {
   require a.equals(b)
   claim a.floor() == b.floor() and a.ceiling() == b.ceiling()
 
-  prove every n: Int { order(whole(n), a) == order(whole(n), b) } by {
-    compare_alike(whole(n), a, b)
-  }
-
   compare_alike(whole(a.floor()), a, b)
   compare_alike(whole(b.floor()), a, b)
   compare_alike(whole(a.ceiling()), a, b)

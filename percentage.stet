@@ -21,13 +21,7 @@ pub fn percentage_over(amounts: [Amount], limit: Number) -> Amount? {
   most = percentage_of(verdicts.count(each => each.may_be_over), amounts.size)
   range = Bounds.between(Edge { at: least, is_closed: true }, Edge { at: most, is_closed: true })
     else panic("whatever is certainly over may be over")
-  proof {
-    prove every i in 0..amounts.size {
-      is_verdict_on(verdicts[i], amounts[i].bounds, limit.value())
-    }
-
-    counts_span_percentages(range, amounts, verdicts, limit.value())
-  }
+  proof counts_span_percentages(range, amounts, verdicts, limit.value())
 
   Amount.from_parts(range, least, total_counts(amounts), convention => {
     var over = 0

@@ -198,7 +198,6 @@ pub proof fn verdict_on_percentage(
   }
 
   if readings.percentage_over(amounts, threshold) returns some(found) {
-    bounds_decide(found, limit, statement)
     percentage_decides(found.bounds, amounts, threshold.value(), limit, statement)
   }
 }

@@ -66,8 +66,6 @@ pub fn Root.bounds(self, digits: Digits = default_digits) -> Bounds {
   claim holds_root(result, @product(), @degree)
 
   (below, above) = @neighbors(digits)
-  proof below.equals_by_value(above)
-  proof roots_follow_numbers(@product(), @degree, below.value(), above.value())
   is_closed = below == above
   close = Bounds.between(Edge { at: below, is_closed }, Edge { at: above, is_closed })
     else panic("the neighbors are in order")

@@ -45,7 +45,6 @@ proof fn blend_is_held(
   prove every a: Fraction {
     if lower.holds(a) { lower_part.holds(a.times(whole(1).minus(share))) }
   } by {
-    fraction.equal_products(a.times(rest), a, rest, a, whole(1).minus(share))
     bounds.holds_equals(lower_part, a.times(rest), a.times(whole(1).minus(share)))
   }
 }
@@ -155,7 +154,6 @@ proof fn ranks_carry_blend(
     }
   } by {
     blends_keep_order(x, y, a, b, share)
-    fraction.compare_alike(blended(x, y, share), z, blended(a, b, share))
   }
 }
 
@@ -244,7 +242,6 @@ proof fn equal_shares_blend_alike(
       }
     } by {
       equal_blends(a, b, share, other)
-      bounds.holds_equals(within, blended(a, b, share), blended(a, b, other))
     }
   }
 
@@ -256,7 +253,6 @@ proof fn equal_shares_blend_alike(
         }
       }
     } by {
-      equal_blends(a, b, share, other)
       fraction.compare_alike(z, blended(a, b, share), blended(a, b, other))
     }
   }
@@ -267,9 +263,6 @@ proof fn equal_blends(a: Fraction, b: Fraction, share: Fraction, other: Fraction
   claim blended(a, b, share).equals(blended(a, b, other))
 
   (rest, other_rest) = (whole(1).minus(share), whole(1).minus(other))
-  prove rest.equals(other_rest)
-  fraction.equal_products(a.times(rest), a, rest, a, other_rest)
-  fraction.equal_products(b.times(share), b, share, b, other)
   fraction.equal_sums(
     blended(a, b, share),
     a.times(rest),

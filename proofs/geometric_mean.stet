@@ -52,7 +52,6 @@ proof fn product_end_at_once(ends: [Edge?]) {
   if ends.size > 0 {
     rest = ends[..ends.size - 1]
     product_end_at_once(rest)
-    prove end_values(rest) == end_values(ends)[..rest.size]
   }
 }
 
@@ -90,7 +89,6 @@ proof fn product_end_is_unsigned(side: bounds.Side, amounts: [Amount]) {
   if amounts.size > 0 {
     last = amounts.size - 1
     product_end_is_unsigned(side, amounts[..last])
-    own_end_is_unsigned(side, amounts[last].bounds)
     last_end_splits(side, amounts)
   }
 }
@@ -104,8 +102,6 @@ proof fn last_end_splits(side: bounds.Side, amounts: [Amount]) {
     end_of_product(ends_of(side, amounts[..last])),
     as_factor(amounts[last].bounds.end(side)),
   )
-
-  prove ends_of(side, amounts[..last]) == ends_of(side, amounts)[..last]
 }
 
 proof fn two_factors_are_held(
@@ -119,14 +115,10 @@ proof fn two_factors_are_held(
   require is_within(side, x, first), is_within(side, y, second)
   claim x.times(y).top >= 0 and is_within(side, x.times(y), multiplied_ends(first, second))
 
-  fraction.signs_order(x.times(y), whole(0))
-  if first is some(a) { fraction.signs_order(x, a.at) }
-  if second is some(b) { fraction.signs_order(y, b.at) }
   if first is some(a) and second is some(b) {
     // Change one factor to its end, and then the other.
     fraction.products_follow_sign(x, a.at, y)
     fraction.products_follow_sign(y, b.at, a.at)
-    prove a.at.times(y) == y.times(a.at) and a.at.times(b.at) == b.at.times(a.at)
     fraction.chain(x.times(y), a.at.times(y), a.at.times(b.at))
   }
 }
@@ -141,7 +133,6 @@ proof fn product_is_held(side: bounds.Side, xs: [Fraction], amounts: [Amount]) {
     last = amounts.size - 1
     product_is_held(side, xs[..last], amounts[..last])
     product_end_is_unsigned(side, amounts[..last])
-    own_end_is_unsigned(side, amounts[last].bounds)
     last_end_splits(side, amounts)
     two_factors_are_held(
       side,
@@ -240,10 +231,7 @@ proof fn further_factors_reach(
 
   fraction.products_follow_sign(x, target.x, y)
   fraction.products_follow_sign(y, target.y, target.x)
-  prove target.x.times(y) == y.times(target.x)
-    and target.x.times(target.y) == target.y.times(target.x)
   fraction.chain(x.times(y), target.x.times(y), target.x.times(target.y))
-  fraction.chain(x.times(y), target.x.times(target.y), z)
 }
 
 // True values whose product is at least as far out as z.
@@ -338,11 +326,6 @@ proof fn end_is_past(side: bounds.Side, end: ProductEnd?, amounts: [Amount], pow
   }
 
   prove product_reaches(side, z, amounts)
-  prove every x: Fraction {
-    if bounds.outward(side, x, z) >= 0 { bounds.outward(side, x, power) > 0 }
-  } by {
-    fraction.chain(x, z, power)
-  }
 }
 
 // Each outcome that a verdict leaves open is that of some true values. An undecided verdict only

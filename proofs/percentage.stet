@@ -61,9 +61,6 @@ proof fn count_over_is_bounded(
 proof fn percentages_keep_order(a: Int, b: Int, size: Int, end: Fraction) {
   require size > 0, end.equals(whole(100 * b).over(whole(size)))
   claim order(whole(100 * a).over(whole(size)), end) == (a - b).sign()
-
-  fraction.products_follow_sign(whole(100 * a), whole(100 * b), whole(size).reciprocal())
-  fraction.compare_alike(whole(100 * a).over(whole(size)), end, whole(100 * b).over(whole(size)))
 }
 
 proof fn counts_span_percentages(
@@ -86,14 +83,11 @@ proof fn counts_span_percentages(
 
   claim spans_percentages(range, amounts, limit)
 
+  // The best case is the low end, and the worst case is the high end.
   best = amounts.map(each => best_case(each.bounds, limit))
   count_over_is_bounded(best, amounts, verdicts, limit)
-  prove are_possible(best, amounts)
-    and percent_over(best, limit) == whole(100 * least).over(whole(amounts.size))
   worst = amounts.map(each => worst_case(each.bounds, limit))
   count_over_is_bounded(worst, amounts, verdicts, limit)
-  prove are_possible(worst, amounts)
-    and percent_over(worst, limit) == whole(100 * most).over(whole(amounts.size))
   prove every xs: List<Fraction> {
     if are_possible(xs, amounts) { range.holds(percent_over(xs, limit)) }
   } by {

@@ -15,6 +15,7 @@ proof fn factors_split(factors: [Number], middle: Int) {
   claim product_of(values_of(factors))
     == product_of(values_of(factors[..middle])).times(product_of(values_of(factors[middle..])))
 
+  // Each half's values are half of the values.
   prove values_of(factors[..middle]) == values_of(factors)[..middle]
   prove values_of(factors[middle..]) == values_of(factors)[middle..]
 
@@ -25,6 +26,7 @@ proof fn fraction_powers_keep_order(x: Fraction, y: Fraction, n: Int) {
   require x.top >= 0, y.top >= 0, n >= 1
   claim order(x.to_power(n), y.to_power(n)) == order(x, y)
 
+  // Both cross products of the powers are powers of the cross products.
   powers_multiply(x.top, y.bottom, n)
   powers_multiply(y.top, x.bottom, n)
   powers_keep_order(x.top * y.bottom, y.top * x.bottom, n)
@@ -41,12 +43,7 @@ proof fn roots_follow_numbers(product: Fraction, n: Int, x: Fraction, y: Fractio
     root_order(product, n, y) == min(root_order(product, n, x), order(x, y))
   }
 
-  fraction.signs_order(x, y)
-  if x.top >= 0 and y.top >= 0 {
-    fraction_powers_keep_order(x, y, n)
-    fraction.chain(product, x.to_power(n), y.to_power(n))
-    fraction.chain(product, y.to_power(n), x.to_power(n))
-  }
+  if x.top >= 0 and y.top >= 0 { fraction_powers_keep_order(x, y, n) }
 }
 
 // The names are those in Root.neighbors.
@@ -69,6 +66,8 @@ proof fn root_is_between(
 
   low = Fraction { top: units, bottom: scale }
   high = Fraction { top: units + 1, bottom: scale }
+
+  // These are the neighbors before they're reduced.
   prove root_order(product, n, low) >= 0
   prove root_order(product, n, high) < 0
   roots_follow_numbers(product, n, below, low)

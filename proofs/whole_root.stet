@@ -14,8 +14,6 @@ pub proof fn powers_keep_order(a: Int, b: Int, n: Int) {
   claim (power(a, n) - power(b, n)).sign() == (a - b).sign()
   decreases n
 
-  big.power_is_nonnegative(a, n - 1)
-  big.power_is_nonnegative(b, n - 1)
   if n > 1 { powers_keep_order(a, b, n - 1) }
 }
 
@@ -46,13 +44,10 @@ proof fn power_is_above_tangent(x: Int, y: Int, n: Int) {
 
   if n > 1 {
     power_is_above_tangent(x, y, n - 1)
-    big.power_is_nonnegative(x, n - 2)
+
+    // This is how far y times the previous tangent is above this one.
     base = power(x, n - 2)
-    tangent = x * base + (n - 1) * base * (y - x)
-    prove y * power(y, n - 1) >= y * tangent
     prove (n - 1) * base * ((y - x) * (y - x)) >= 0
-    prove y * tangent
-      == x * x * base + n * (x * base) * (y - x) + (n - 1) * base * ((y - x) * (y - x))
   }
 }
 
@@ -65,7 +60,5 @@ proof fn step_stays_above(n: Int, root: Int, step: Int, degree: Int) {
 
   claim 1 <= step <= root and n < power(root - step + 1, degree)
 
-  big.power_is_nonnegative(root, degree - 1)
-  prove excess <= root * slope
   power_is_above_tangent(root, root - step + 1, degree)
 }
