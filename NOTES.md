@@ -1,11 +1,14 @@
 # Notes
 
 ## Open questions about the spec
-None.
+- Should a negative influent be able to pass a minimum removal? The owner says that a removal is
+  negative if more went out than came in, and also that negative inputs go through the same formula.
+  Both can't hold for a negative influent: -10 in and 5 out gives 150, which is over 85. The formula
+  is followed, and README.md warns of it.
 
 ## Rules that must always hold
 1. The true value is never outside the bounds that I'm shown, however they're rounded. That goes for
-   every calculation, including a percentile, a percentage and a geometric mean.
+   every calculation, including a percentile, a percentage, a geometric mean and a percent removal.
 2. I'm told that a result is over or under a limit only if every value it could be agrees, and I am
    told whenever they do. The second part stops only where an amount is used twice, or a divisor's
    bounds cover values that it couldn't have.
@@ -15,6 +18,8 @@ None.
    the answer, and however large the counts get.
 5. A detection limit never leaks into the measured portion of a total or an average.
 6. Text that isn't clearly a reading is refused, and never guessed at.
+7. The removal between two measured readings is exact, so exactly 85% is at a limit of 85, and never
+   under it.
 
 ## Other rules that a user would notice
 - "<0.5" runs from 0 up to 0.5, and a negative reading is refused, unless the caller says that the
@@ -70,3 +75,13 @@ None.
   it does any other result, so a root that fits the digits is shown unrounded.
 - If it has only one possible value, it's all measured and has no stand-in lines. Otherwise its
   measured portion is 0, and a stand-in is the geometric mean of the entries' stand-ins, if all have one.
+
+### Percent removal
+- It's (influent − effluent) ÷ influent × 100, and isn't cut off at 0 or at 100.
+- The influent is one true value, though the formula names it twice. So it's counted once, and the
+  exception in rule 2 for an amount that's used twice doesn't apply to it.
+- Only an influent of exactly 0 gives nothing. One that could be 0 stands for its other values, as a
+  divisor does. So "<5" in and 2 out is less than 60, and "<5" in and 0 out is exactly 100.
+- If it has only one possible value, it's all measured, and that value is its stand-in. Otherwise its
+  measured portion is 0, and a stand-in is the formula on the two stand-ins. There's none if either
+  has none, or if the influent's is 0.
