@@ -8,6 +8,7 @@ part geometric_mean
 part median
 part percentage
 part percentile
+part removal
 part report
 part totals
 part proofs/blend

@@ -1,0 +1,123 @@
+import readings { Amount, Counts, Number, ReportOptions, mean, parse, percent_removal, report }
+import ./helpers { amounts, interval, number, report_line, signed }
+
+fn removal(influent: Amount, effluent: Amount) -> Amount {
+  percent_removal(influent, effluent) else panic("the influent is 0")
+}
+
+fn between(influent: Str, effluent: Str) -> Amount { removal(parse(influent), parse(effluent)) }
+
+fn average(inputs: [Amount]) -> Amount { mean(inputs) else panic("there are no inputs") }
+
+test "the removal between measured readings is exact, and all measured" {
+  found = between("200", "10")
+  expect found.bounds.exact() == number("95") and found.measured == number("95")
+  expect found.counts == Counts(measured: 2)
+  expect found.verdict(number("85")) == :over
+  expect between("200", "0").bounds.exact() == number("100")
+}
+
+test "exactly 85% is at a limit of 85" {
+  (influent, effluent) = each(("200", "30"), ("0.7", "0.105"), ("2e-40", "3e-41"))
+  found = between(influent, effluent)
+  expect found.bounds.exact() == number("85") and found.verdict(number("85")) == :at
+}
+
+test "a removal is only rounded in its report" {
+  found = between("300", "100")
+  expect found.bounds.exact() == Number.fraction(200, 3)
+  expect report_line(report(found), "Result:") == "about 66.6667"
+  expect found.verdict(number("85")) == :under
+  expect between("200", "30.000000000000000000001").verdict(number("85")) == :under
+}
+
+test "none of a removal was measured if the effluent was too low to read" {
+  options = ReportOptions { limit: number("85"), stand_ins: [:zero, :half_limit] }
+  expect report(between("200", "<2"), options) == """
+    Result:   more than 99 and at most 100
+    Measured: 0
+    Unknown:  more than 99 and at most 100
+    Inputs:   1 measured, 1 too low, 0 too high
+    Verdict:  over the limit of 85
+    Assumed:  stand-in 100 (too low as 0, too high as the limit)
+    Assumed:  stand-in 99.5 (too low as half the limit, too high as the limit)
+    """
+}
+
+test "a stand-in doesn't pass a removal that could be under the limit" {
+  found = between("20", "<5")
+  expect interval(found.bounds) == "(75, 100]"
+  expect found.verdict(number("85")) == :undecided
+  expect found.stand_in(:half_limit)?.value == number("87.5")
+}
+
+test "a removal isn't cut off at 0" {
+  expect between("40", "50").bounds.exact() == number("-25")
+
+  found = between("200", ">60")
+  expect report_line(report(found), "Result:") == "less than 70"
+  expect found.verdict(number("85")) == :under
+}
+
+test "the influent and the effluent may be monthly means" {
+  found = removal(average(amounts("180 200 220")), average(amounts("12 18 <6")))
+  expect interval(found.bounds) == "(94, 95]" and found.measured == number("0")
+  expect found.stand_in(:half_limit)?.value == number("94.5")
+  expect found.counts == Counts(measured: 5, too_low: 1)
+}
+
+test "an influent of exactly 0 gives nothing" {
+  expect percent_removal(parse(each("0", "≤0")), parse(each("0", "5", "<5"))) is none
+}
+
+test "the influent has one true value, and is counted once" {
+  found = between(">200", "30")
+  expect interval(found.bounds) == "(85, 100)" and found.verdict(number("85")) == :over
+  expect found.counts == Counts(measured: 1, too_high: 1)
+}
+
+test "an influent that could be 0 stands for its other values" {
+  found = between("<5", "2")
+  expect interval(found.bounds) == "(.., 60)"
+  expect found.stand_in(:zero) is none and found.stand_in(:half_limit)?.value == number("20")
+  expect interval(removal(signed("<5"), parse("2")).bounds) == "(.., ..)"
+}
+
+test "a removal with one possible value is all measured, even if the influent wasn't" {
+  found = between(each("<5", ">200"), "0")
+  expect found.bounds.exact() == number("100") and found.measured == number("100")
+  expect found.stand_in(each(readings.Convention.all))?.value == number("100")
+}
+
+fn signed_bounds(influent: Str, effluent: Str) -> Text {
+  interval(removal(signed(influent), signed(effluent)).bounds)
+}
+
+// The last row is the open question in NOTES.md.
+test signed_bounds {
+  "200", "-2"  => "[101, 101]"
+  "200", "<2"  => "(99, ..)"
+  "-10", "-1"  => "[90, 90]"
+  "≤-10", "-1" => "[90, 100)"
+  "-10", "5"   => "[150, 150]"
+}
+
+test "a removal can be used in further calculations" {
+  found = average([between("200", "10"), between("200", "<2")])
+  expect interval(found.bounds) == "(97, 97.5]" and found.measured == number("47.5")
+  expect found.stand_in(:half_limit)?.value == number("97.25")
+}
+
+// This is the check that README.md shows.
+fn is_certainly_at_least_85(influent: Str, effluent: Str) -> Bool {
+  not between(influent, effluent).verdict(Number.of(85)).may_be_under
+}
+
+test is_certainly_at_least_85 {
+  "200", "10"  => true
+  "200", "30"  => true
+  "200", "≤30" => true
+  "200", "≥30" => false
+  "200", "31"  => false
+  "20", "<5"   => false
+}
