@@ -16,6 +16,7 @@ type Calculation =
   | nearest_60th
   | interpolated_90th
   | percentage_over_one
+  | removal
 
 type Places = Int where 0 <= it <= 8
 type Arity = Int where 1 <= it <= 7
@@ -77,12 +78,18 @@ fn calculate(calculation: Calculation, amounts: [Amount]) -> Amount? {
     :interpolated_90th => readings.percentile(amounts, Number.of(90), :interpolated)
     :percentage_over_one => readings.percentage_over(amounts, Number.of(1))
     :ratio => amounts[0].divided_by(amounts[amounts.size - 1])
+    :removal => readings.percent_removal(amounts[0], amounts[amounts.size - 1])
   }
 }
 
 fn calculate_plainly(calculation: Calculation, operands: [Tracked]) -> Number? {
   if calculation is :ratio {
     return (try operands[0].plain).divided_by(try operands[operands.size - 1].plain)
+  }
+
+  if calculation is :removal {
+    remaining = try (try operands[operands.size - 1].plain).divided_by(try operands[0].plain)
+    return Number.of(100).plus(remaining.times(Number.of(-100)))
   }
 
   if calculation is :percentage_over_one { return plain_percentage(operands, Number.of(1)) }
@@ -278,7 +285,7 @@ test "counts stay exact, however often a result is used again" (
   var amount = Input { kind, limit: Decimal { units: 1, places: 0 } }.amount()
   var uses = Number.of(1)
   for round in 0..130 {
-    // A percentage can be exactly 0, which is refused as a divisor, so that round adds.
+    // A result can be exactly 0, which is refused as a divisor or an influent, so that round adds.
     amount = calculate(calculations[round % calculations.size], [amount, amount])
       else zero_plus_itself(amount)
     uses = uses.plus(uses)

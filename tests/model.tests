@@ -229,7 +229,7 @@ fn product(tops: [Int], bottom: Int) -> Number {
   all
 }
 
-test "ratios of any two readings" {
+fn small_inputs() -> List<Input> {
   var all = List<Input>()
   for kind in Kind.all {
     for limit in -2..=2 {
@@ -237,8 +237,12 @@ test "ratios of any two readings" {
     }
   }
 
-  for dividend in all {
-    for divisor in all { check_ratio([dividend], [divisor]) }
+  all
+}
+
+test "ratios of any two readings" {
+  for dividend in small_inputs() {
+    for divisor in small_inputs() { check_ratio([dividend], [divisor]) }
   }
 }
 
@@ -260,6 +264,46 @@ fn check_ratio(dividend: [Input], divisor: [Input]) {
   ratio =
     readings.weighted_total(terms(dividend)).divided_by(readings.weighted_total(terms(divisor)))
   check(ratio, copy dividend + copy divisor, answers)
+}
+
+test "removals between any two readings" {
+  for influent in small_inputs() {
+    for effluent in small_inputs() { check_removal([influent], [effluent]) }
+  }
+}
+
+test "removals between weighted totals" (a: Input, b: Input, c: Input, d: Input) {
+  check_removal([a, b], [c, d])
+}
+
+fn check_removal(influent: [Input], effluent: [Input]) {
+  var shares = List<Quotient>()
+  for came_in in sums(influent) {
+    for went_out in sums(effluent) {
+      if came_in != 0 {
+        shares.push(Quotient { top: (came_in - went_out) * came_in.sign(), bottom: came_in.abs() })
+      }
+    }
+  }
+
+  found = readings.percent_removal(
+    readings.weighted_total(terms(influent)),
+    readings.weighted_total(terms(effluent)),
+  )
+
+  // As a share of 1, it's among the limits that are tried.
+  hundredth = Number.fraction(1, 100) else panic("100 isn't 0")
+  check(found?.times(hundredth), copy influent + copy effluent, shares)
+
+  removal = found else return
+  first = shares[0]
+  has_one_value = shares.all(each => each.top * first.bottom == first.top * each.bottom)
+  expect removal.measured
+    == if has_one_value {
+      Number.fraction(100 * Int(first.top), Int(first.bottom))
+    } else {
+      Number.of(0)
+    }
 }
 
 // A sum that can be on both sides of 0 can be just beside it too, where a divisor matters most.
