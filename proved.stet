@@ -238,3 +238,26 @@ pub proof fn verdict_on_ratio(
     ratio_decides(ratio.bounds, dividend.bounds, divisor.bounds, limit, statement)
   }
 }
+
+pub proof fn verdict_on_removal(
+  influent: Amount,
+  effluent: Amount,
+  limit: Number,
+  statement: Verdict,
+) {
+  claim if readings.percent_removal(influent, effluent) returns some(found)
+      and found.verdict(limit) returns verdict {
+    says(verdict, statement) == every x: Fraction {
+      every y: Fraction {
+        if influent.bounds.holds(x) and effluent.bounds.holds(y) and x.top != 0 {
+          is_true_of(statement, readings.removal_of(x, y), limit)
+        }
+      }
+    }
+  }
+
+  if readings.percent_removal(influent, effluent) returns some(found) {
+    bounds_decide(found, limit, statement)
+    removal_decides(found.bounds, influent.bounds, effluent.bounds, limit, statement)
+  }
+}

@@ -13,7 +13,7 @@ part report
 part totals
 part proofs/blend
 part proofs/geometric_mean
-part proofs/percentage, proofs/totals
+part proofs/percentage, proofs/removal, proofs/totals
 
 import ./amount
 import ./bounds

@@ -161,3 +161,23 @@ proof fn ratio_decides(
 
   neighbors_agree(limit.value())
 }
+
+proof fn removal_decides(
+  found: Bounds,
+  influent: Bounds,
+  effluent: Bounds,
+  limit: Number,
+  statement: Verdict,
+) {
+  require readings.holds_removals(found, influent, effluent)
+  require readings.is_among_removals(found, influent, effluent)
+  claim is_true_within(statement, found, limit) == every x: Fraction {
+    every y: Fraction {
+      if influent.holds(x) and effluent.holds(y) and x.top != 0 {
+        is_true_of(statement, readings.removal_of(x, y), limit)
+      }
+    }
+  }
+
+  neighbors_agree(limit.value())
+}
