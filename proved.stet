@@ -1,4 +1,4 @@
-// The spec's rule on verdicts, from a calculation's inputs to what its user is told. None of these
+// The spec's rule on verdicts, from a calculation's inputs to what its user is told. None of its
 // claims mentions the result's bounds.
 //
 // Each says that the verdict makes a statement, such as "over" or "at or under", exactly when that
@@ -260,4 +260,78 @@ pub proof fn verdict_on_removal(
     bounds_decide(found, limit, statement)
     removal_decides(found.bounds, influent.bounds, effluent.bounds, limit, statement)
   }
+}
+
+// The rest aren't about that rule. They're what else a user relies on in a removal.
+
+pub proof fn one_possible_removal_is_measured(influent: Amount, effluent: Amount, only: Fraction) {
+  require every x: Fraction {
+    every y: Fraction {
+      if influent.bounds.holds(x) and effluent.bounds.holds(y) and x.top != 0 {
+        readings.removal_of(x, y).equals(only)
+      }
+    }
+  }
+
+  claim if readings.percent_removal(influent, effluent) returns some(found) {
+    found.bounds.is_exact() and found.measured.value().equals(only)
+  }
+
+  if readings.percent_removal(influent, effluent) returns some(found) {
+    neighbors_agree(only)
+    prove every z: Fraction {
+      if found.bounds.holds(z) { z.equals(only) }
+    }
+
+    if not found.bounds.is_exact() { bounds.holds_two(found.bounds) }
+  }
+}
+
+pub proof fn measured_readings_give_exact_removal(
+  came_in: Number,
+  went_out: Number,
+  scale: Scale,
+  limit: Number,
+) {
+  spec removal = readings.removal_of(came_in.value(), went_out.value())
+
+  claim if Amount.of(:measured(came_in), scale) returns influent
+      and Amount.of(:measured(went_out), scale) returns effluent
+      and readings.percent_removal(influent, effluent) returns some(found)
+      and found.verdict(limit) returns verdict {
+    found.bounds.is_exact()
+      and found.measured.value().equals(removal)
+      and (verdict is :at) == removal.equals(limit.value())
+  }
+
+  if Amount.of(:measured(came_in), scale) returns influent
+      and Amount.of(:measured(went_out), scale) returns effluent
+      and came_in.value().top != 0 {
+    equal_removals(came_in.value(), went_out.value())
+    one_possible_removal_is_measured(influent, effluent, removal)
+    verdict_on_removal(influent, effluent, limit, :at)
+    neighbors_agree(limit.value())
+  }
+}
+
+// A works never passes a minimum of 85 while more than 15% of what came in could have gone out, and
+// likewise for any other minimum. NOTES.md has an open question about a negative influent.
+pub proof fn passing_limits_what_went_out(
+  influent: Amount,
+  effluent: Amount,
+  minimum: Number,
+  came_in: Fraction,
+  went_out: Fraction,
+) {
+  spec allowed = whole(100).minus(minimum.value())
+
+  require influent.bounds.holds(came_in), effluent.bounds.holds(went_out), came_in.top > 0
+
+  claim if readings.percent_removal(influent, effluent) returns some(found)
+      and found.verdict(minimum) returns verdict
+      and not verdict.may_be_under {
+    order(went_out.times(whole(100)), came_in.times(allowed)) <= 0
+  }
+
+  removal_limits_effluent(came_in, went_out, minimum.value())
 }

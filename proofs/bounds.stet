@@ -14,7 +14,7 @@ pub spec fn Bounds.member(self) -> Fraction {
   }
 }
 
-proof fn holds_two(bounds: Bounds) {
+internal proof fn holds_two(bounds: Bounds) {
   require not bounds.is_exact()
 
   claim any x: Fraction {

@@ -181,3 +181,37 @@ proof fn removal_decides(
 
   neighbors_agree(limit.value())
 }
+
+proof fn equal_removals(a: Fraction, b: Fraction) {
+  claim every x: Fraction {
+    every y: Fraction {
+      if x.equals(a) and y.equals(b) { readings.removal_of(x, y).equals(readings.removal_of(a, b)) }
+    }
+  } by {
+    if x.equals(a) and y.equals(b) {
+      fraction.negation_flips(y, b)
+      fraction.equal_sums(x.minus(y), x, y.negated(), a, b.negated())
+      fraction.equal_reciprocals(x, a)
+      fraction.equal_products(
+        x.minus(y).over(x),
+        x.minus(y),
+        x.reciprocal(),
+        a.minus(b),
+        a.reciprocal(),
+      )
+      fraction.products_follow_sign(x.minus(y).over(x), a.minus(b).over(a), whole(100))
+    }
+  }
+}
+
+proof fn removal_limits_effluent(x: Fraction, y: Fraction, minimum: Fraction) {
+  require x.top > 0
+  claim order(readings.removal_of(x, y), minimum)
+    == order(x.times(whole(100).minus(minimum)), y.times(whole(100)))
+
+  removal = readings.removal_of(x, y)
+  allowed = x.times(whole(100).minus(minimum))
+  actual = y.times(whole(100))
+  gap = allowed.top * actual.bottom - actual.top * allowed.bottom
+  prove removal.top * minimum.bottom - minimum.top * removal.bottom == gap * x.bottom
+}
