@@ -21,6 +21,13 @@ fn check(name: Str, expected: Str, run: fn() -> Text fails Failed) {
   if elapsed > 1m { fail Failed { why: "{name} took over a minute" } }
 }
 
+fn removal_report(influent: Amount, effluent: Str) -> Text fails Failed {
+  went_out = readings.parse(effluent) catch error { fail Failed { why: "{error}" } }
+  found = readings.percent_removal(influent, went_out)
+    else fail Failed { why: "there's no removal" }
+  readings.report(found, ReportOptions { limit: Number.of(85), stand_ins: copy Convention.all })
+}
+
 fn main() {
   million = samples(1_000_000, cutoff: 900_000)
   check("a percentile", "Result:   more than 900,000\nMeasured: 810,000\n", () => {
@@ -31,6 +38,18 @@ fn main() {
   check("a percentage", "Result:   at least 0 and at most 10\n", () => {
     found = readings.percentage_over(million, Number.of(950_000))
     readings.report(found else fail Failed { why: "there's no percentage" })
+  })
+
+  // The mean is more than 495,000.45, and this effluent is 15% of that.
+  check("a removal from a mean", "Result:   more than 85 and less than 100\nMeasured: 0\n", () => {
+    influent = readings.mean(million) else fail Failed { why: "there's no mean" }
+    removal_report(influent, "74,250.0675")
+  })
+
+  // Both readings have the most digits that are allowed, and 15% of the first is one unit less.
+  check("a removal between long readings", "Verdict:  under the limit of 85", () => {
+    influent = readings.parse("{"2".repeat(4_999)}0") catch error { fail Failed { why: "{error}" } }
+    removal_report(influent, "{"3".repeat(4_998)}4.0")
   })
 
   // The low end is the 10,000th root of 10,000! × 0.9999, and this limit is its first 50 digits.
