@@ -112,6 +112,32 @@ calculations.
 The values in the last two rows are `Root`s, which have `describe(digits)`, `bounds(digits)` and an
 exact `compare(number)`.
 
+## Percent removal
+`percent_removal(influent, effluent)` gives (influent − effluent) ÷ influent × 100 as an ordinary
+`Amount`, or none if the influent is exactly 0. Each is a reading or an earlier result, such as a
+monthly mean.
+
+**A permit's removal is a minimum, so ask whether it may be under.** Not being `:under` doesn't mean
+passing, since it could be `:undecided`. Asking for `:over` would fail a removal of exactly 85.
+
+```stet
+influent = readings.parse("200")
+effluent = readings.parse("<2")
+if readings.percent_removal(influent, effluent) is some(removal)
+    and not removal.verdict(Number.of(85)).may_be_under {
+  Console.print("Certainly at least 85%: it's {removal}.")
+}
+```
+```
+Certainly at least 85%: it's more than 99 and at most 100.
+```
+
+- If it has only one possible value, it's all measured. Otherwise its measured portion is 0.
+- Its stand-in is the same formula on the two stand-ins.
+- It isn't cut off, so 40 in and 50 out is -25.
+- Negative inputs go through the same formula. **A negative influent turns its meaning around:** -10 in
+  and 5 out is 150, which is over 85. If you subtract blanks, check that the influent is over 0 too.
+
 ## Speed
 A million readings take about a second for a total or a percentage, five to seven for a median or a
 percentile, and 1 GB to hold. Totals of many ratios are slower, since their exact denominators grow:
@@ -125,8 +151,8 @@ digits takes 13 seconds, and a limit of 5,000 digits takes six.
 ## What's proved
 - A reading's bounds hold exactly the values that it could stand for.
 - Whatever the true values are, their scaled value, sum, mean, weighted total, weighted mean, median,
-  ratio, percentile, minimum, maximum, percentage over a limit and geometric mean lie within the
-  result's bounds. Rounding bounds never leaves a value out.
+  ratio, percentile, minimum, maximum, percentage over a limit, geometric mean and percent removal lie
+  within the result's bounds. Rounding bounds never leaves a value out.
 - Before rounding, those bounds are no wider than they have to be. A scaled value, sum, total or mean
   could be each value within them. The others could be as low, and as high, as each value within them.
 - The verdict on a reading, or on any one of those calculations, says "over", "at or under" and so on
@@ -135,21 +161,27 @@ digits takes 13 seconds, and a limit of 5,000 digits takes six.
 - A percentile is refused exactly when `p` is out of range, and a geometric mean exactly when an entry
   could be negative, with the first one's index. Otherwise those and a percentage give none only for
   an empty list.
+- A removal is none exactly when its influent is exactly 0. Between two measured readings it's exact,
+  and it's "at" a limit just when it equals it.
+- If a removal is certainly at least 85, then no more than 15% of a positive influent went out,
+  whatever the true values are. The same goes for any other minimum.
 - Every calculation counts each input once, as its own kind.
 - A reading beyond a limit has a measured portion of 0. That of a scaled value, total or mean is the
   same calculation on its inputs' measured portions. That of a ratio is the dividend's over an exact
-  divisor, and otherwise 0. That of a percentage is its low end.
+  divisor, and otherwise 0. That of a percentage is its low end. That of a removal is its value if
+  only one is possible, and otherwise 0.
 - An `Amount`'s `unknown()` holds exactly the values that, added to the measured portion, are within the bounds.
 - `bounds.exact()` gives a value when the bounds hold just that one, and none when they hold more.
 - A `Number` is always in lowest terms, and two are `==` exactly when their values are equal.
 
 Where those proofs stop:
 - They're about calls that return, and rely on the claims of the `big` library.
-- They leave out a divisor's value of 0. So 5 over "<0.5" is over 10, though it may have no value.
+- They leave out a divisor's or an influent's value of 0. So 5 over "<0.5" is over 10, though it may
+  have no value.
 - They take each input of a calculation to be any value within its bounds, whatever the others are.
   So a verdict is still true, but may be undecided needlessly, if you use an amount twice, or if a
   divisor's bounds cover values that it couldn't have. A percentage's can, and so can those of a ratio
-  whose own divisor could be on either side of 0.
+  whose own divisor could be on either side of 0. A removal's influent is a divisor in both respects.
 - That the sort for a median or a percentile found the right ranks is checked on every call, which
   would panic if it hadn't. The claims on their bounds and verdicts rest on that check.
 
@@ -163,5 +195,5 @@ Where those proofs stop:
 - That the interpolated 50th percentile is the median in every respect.
 - A geometric mean's `exact()`, `measured()` and `unknown()`, and that its bounds are rounded no
   further than the digits need.
-- That all of an exact result counts as measured.
+- That all of an exact result counts as measured, except for a removal, where that's proved.
 - That long chains of calculations return, and that long lists don't take minutes.
