@@ -257,7 +257,6 @@ pub proof fn verdict_on_removal(
   }
 
   if readings.percent_removal(influent, effluent) returns some(found) {
-    bounds_decide(found, limit, statement)
     removal_decides(found.bounds, influent.bounds, effluent.bounds, limit, statement)
   }
 }
@@ -309,7 +308,6 @@ pub proof fn measured_readings_give_exact_removal(
       and came_in.value().top != 0 {
     equal_removals(came_in.value(), went_out.value())
     one_possible_removal_is_measured(influent, effluent, removal)
-    verdict_on_removal(influent, effluent, limit, :at)
     neighbors_agree(limit.value())
   }
 }

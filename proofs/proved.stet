@@ -189,6 +189,7 @@ proof fn equal_removals(a: Fraction, b: Fraction) {
     }
   } by {
     if x.equals(a) and y.equals(b) {
+      // Each step of the formula takes equal values to equal values.
       fraction.negation_flips(y, b)
       fraction.equal_sums(x.minus(y), x, y.negated(), a, b.negated())
       fraction.equal_reciprocals(x, a)

@@ -24,7 +24,6 @@ proof fn removal_flips_order(x: Fraction, y: Fraction, share: Fraction, z: Fract
     share.times(whole(-100)),
   )
   fraction.compare_alike(removal_leaving(y.over(x)), removal_leaving(share), z)
-  fraction.compare_alike(z, removal_leaving(y.over(x)), removal_of(x, y))
 }
 
 proof fn removals_are_held(
