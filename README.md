@@ -149,51 +149,58 @@ on a million takes 40. The time grows with the digits too: on 10,000 readings, a
 digits takes 13 seconds, and a limit of 5,000 digits takes six.
 
 ## What's proved
+Bounds and verdicts, for a reading and for every calculation above:
 - A reading's bounds hold exactly the values that it could stand for.
-- Whatever the true values are, their scaled value, sum, mean, weighted total, weighted mean, median,
-  ratio, percentile, minimum, maximum, percentage over a limit, geometric mean and percent removal lie
-  within the result's bounds. Rounding bounds never leaves a value out.
-- Before rounding, those bounds are no wider than they have to be. A scaled value, sum, total or mean
-  could be each value within them. The others could be as low, and as high, as each value within them.
-- The verdict on a reading, or on any one of those calculations, says "over", "at or under" and so on
-  exactly when that's true whatever its inputs' true values are. So no stand-in can sway it.
-  proved.stet states this for each calculation, with the minimum and maximum as percentiles.
-- A percentile is refused exactly when `p` is out of range, and a geometric mean exactly when an entry
-  could be negative, with the first one's index. Otherwise those and a percentage give none only for
-  an empty list.
-- A removal is none exactly when its influent is exactly 0. Between two measured readings it's exact,
-  and it's "at" a limit just when it equals it.
-- If a removal is certainly at least 85, then no more than 15% of a positive influent went out,
-  whatever the true values are. The same goes for any other minimum.
-- Every calculation counts each input once, as its own kind.
-- A reading beyond a limit has a measured portion of 0. That of a scaled value, total or mean is the
-  same calculation on its inputs' measured portions. That of a ratio is the dividend's over an exact
-  divisor, and otherwise 0. That of a percentage is its low end. That of a removal is its value if
-  only one is possible, and otherwise 0.
-- An `Amount`'s `unknown()` holds exactly the values that, added to the measured portion, are within the bounds.
-- `bounds.exact()` gives a value when the bounds hold just that one, and none when they hold more.
+- The true result is always within the result's bounds, and rounding them never leaves a value out.
+- Before rounding, neither end is further out than the result could reach. A scaled value, sum, total
+  or mean could also be any value between its ends.
+- A verdict says "over", "at or under" and so on exactly when that's true whatever the inputs' true
+  values are. So no stand-in can sway it. proved.stet states this rule.
+- `bounds.exact()` gives a value exactly when the bounds hold only one.
+
+Removals:
+- The removal between two measured readings is exact, and is "at" a limit exactly when it equals it.
+- If a removal is certainly at least 85, and the true influent is above 0, then no more than 15% of it
+  went out. The same goes for any other minimum. A negative influent has no such promise.
+
+Refusals:
+- A removal is none exactly when its influent is exactly 0.
+- A percentile fails exactly when `p` is out of range.
+- A geometric mean fails exactly when an entry could be negative, and gives the first one's index.
+- Otherwise a percentile, a geometric mean or a percentage is none only for an empty list.
+
+Counts, measured portions and numbers:
+- Every calculation counts each input once, as measured, too low or too high.
+- A reading beyond a limit has a measured portion of 0.
+- The measured portion of a scaled value, total or mean is the same calculation on its inputs' portions.
+- A ratio's is the dividend's portion over the divisor, if the divisor is exact, and otherwise 0.
+- A percentage's is its low end. A removal's is its value if only one is possible, and otherwise 0.
+- An `Amount`'s `unknown()` is exactly its bounds less its measured portion.
 - A `Number` is always in lowest terms, and two are `==` exactly when their values are equal.
 
 Where those proofs stop:
-- They're about calls that return, and rely on the claims of the `big` library.
-- They leave out a divisor's or an influent's value of 0. So 5 over "<0.5" is over 10, though it may
-  have no value.
-- They take each input of a calculation to be any value within its bounds, whatever the others are.
-  So a verdict is still true, but may be undecided needlessly, if you use an amount twice, or if a
-  divisor's bounds cover values that it couldn't have. A percentage's can, and so can those of a ratio
-  whose own divisor could be on either side of 0. A removal's influent is a divisor in both respects.
-- That the sort for a median or a percentile found the right ranks is checked on every call, which
-  would panic if it hadn't. The claims on their bounds and verdicts rest on that check.
+- They start from numbers, and end at the values that calls return. Reading text and printing it are
+  only tested.
+- They say that an answer is right, but not that a call never panics, or how long it takes. They rely
+  on the claims of the `big` library.
+- They leave out the case where a divisor or an influent is really 0. So 5 over "<0.5" is over 10,
+  though it may have no value.
+- They cover one calculation at a time, and take each input to be any value within its bounds. In a
+  chain of calculations a verdict is still true, but it may be undecided needlessly in two cases:
+  - You use an amount twice.
+  - A divisor or an influent has bounds that cover values it couldn't have. That can happen if it's a
+    percentage over a limit, or if it came from dividing by something on either side of 0.
+- The sort behind a median or a percentile isn't proved. The ranks that it finds for the bounds are
+  checked on every call, and a wrong one would panic.
 
 ## What's only tested
-- Reading text, against examples and a grammar.
-- What a report prints: the words of the verdict and its limit, the words for bounds, "about", how
-  close the rounding is, and how stand-ins are marked.
+- Reading text, for limits and factors as well as readings, against examples and a grammar.
+- All that's printed, in a report or elsewhere: the numbers, the words for bounds and verdicts, "about",
+  how close the rounding is, and how stand-ins are marked.
 - The values of stand-ins, against the same calculations on plain numbers.
-- A median's or a percentile's measured portion. The step that finds it for one position is proved to
-  give that value if it's exact, and otherwise 0 or the portion that all inputs with its bounds share.
+- A median's or a percentile's measured portion.
 - That the interpolated 50th percentile is the median in every respect.
 - A geometric mean's `exact()`, `measured()` and `unknown()`, and that its bounds are rounded no
   further than the digits need.
 - That all of an exact result counts as measured, except for a removal, where that's proved.
-- That long chains of calculations return, and that long lists don't take minutes.
+- Speed, on some long lists and chains of calculations. Others can take minutes, as REVIEWS.md shows.
