@@ -70,6 +70,24 @@ test "an influent of exactly 0 gives nothing" {
   expect percent_removal(parse(each("0", "≤0")), parse(each("0", "5", "<5"))) is none
 }
 
+fn less_blank(influent: Str) -> Amount { parse(influent).plus(signed("-3")) }
+
+test "an influent that can't be above 0 gives nothing" {
+  expect percent_removal(less_blank(each("<2", "<3", "≤3")), parse("50")) is none
+  expect percent_removal(signed(each("-10", "≤-10")), signed(each("5", "0", "-1"))) is none
+}
+
+test "an influent that could be above 0 or below it leaves the removal undecided" {
+  found = removal(less_blank("<5"), parse("50"))
+  expect "{found}" == "any value" and found.verdict(number("85")) == :undecided
+}
+
+test "there's only a stand-in if the influent's is above 0" {
+  found = removal(less_blank("<5"), parse("50"))
+  expect found.stand_in(each(:zero, :half_limit)) is none
+  expect found.stand_in(:limit)?.value == number("-2,400")
+}
+
 test "the influent has one true value, and is counted once" {
   found = between(">200", "30")
   expect interval(found.bounds) == "(85, 100)" and found.verdict(number("85")) == :over
@@ -84,7 +102,7 @@ test "an influent that could be 0 stands for its other values" {
 }
 
 test "a removal with one possible value is all measured, even if the influent wasn't" {
-  found = between(each("<5", ">200"), "0")
+  found = removal(each(parse("<5"), parse(">200"), less_blank("<5")), parse("0"))
   expect found.bounds.exact() == number("100") and found.measured == number("100")
   expect found.stand_in(each(readings.Convention.all))?.value == number("100")
 }
@@ -93,13 +111,9 @@ fn signed_bounds(influent: Str, effluent: Str) -> Text {
   interval(removal(signed(influent), signed(effluent)).bounds)
 }
 
-// The last row is the open question in NOTES.md.
 test signed_bounds {
-  "200", "-2"  => "[101, 101]"
-  "200", "<2"  => "(99, ..)"
-  "-10", "-1"  => "[90, 90]"
-  "≤-10", "-1" => "[90, 100)"
-  "-10", "5"   => "[150, 150]"
+  "200", "-2" => "[101, 101]"
+  "200", "<2" => "(99, ..)"
 }
 
 test "a removal can be used in further calculations" {
