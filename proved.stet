@@ -313,7 +313,7 @@ pub proof fn measured_readings_give_exact_removal(
 }
 
 // A works never passes a minimum of 85 while more than 15% of what came in could have gone out, and
-// likewise for any other minimum. NOTES.md has an open question about a negative influent.
+// likewise for any other minimum.
 pub proof fn passing_limits_what_went_out(
   influent: Amount,
   effluent: Amount,
@@ -332,4 +332,22 @@ pub proof fn passing_limits_what_went_out(
   }
 
   removal_limits_effluent(came_in, went_out, minimum.value())
+}
+
+// If more certainly went out than came in, a works never passes a minimum above 0, whatever the
+// signs of its influent and its effluent are.
+pub proof fn certain_gain_never_passes(influent: Amount, effluent: Amount, minimum: Number) {
+  require minimum.value().top > 0
+  require every came_in: Fraction {
+    every went_out: Fraction {
+      if influent.bounds.holds(came_in) and effluent.bounds.holds(went_out) {
+        order(went_out, came_in) > 0
+      }
+    }
+  }
+
+  claim if readings.percent_removal(influent, effluent) returns some(found)
+      and found.verdict(minimum) returns verdict {
+    verdict.may_be_under
+  }
 }

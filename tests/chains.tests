@@ -88,7 +88,9 @@ fn calculate_plainly(calculation: Calculation, operands: [Tracked]) -> Number? {
   }
 
   if calculation is :removal {
-    remaining = try (try operands[operands.size - 1].plain).divided_by(try operands[0].plain)
+    came_in = try operands[0].plain
+    if came_in.sign() <= 0 { return none }
+    remaining = try (try operands[operands.size - 1].plain).divided_by(came_in)
     return Number.of(100).plus(remaining.times(Number.of(-100)))
   }
 

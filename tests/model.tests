@@ -277,10 +277,11 @@ test "removals between weighted totals" (a: Input, b: Input, c: Input, d: Input)
 }
 
 fn check_removal(influent: [Input], effluent: [Input]) {
+  could_come_in = sums(influent).any(came_in => came_in > 0)
   var shares = List<Quotient>()
   for came_in in sums(influent) {
     for went_out in sums(effluent) {
-      if came_in != 0 {
+      if could_come_in and came_in != 0 {
         shares.push(Quotient { top: (came_in - went_out) * came_in.sign(), bottom: came_in.abs() })
       }
     }
