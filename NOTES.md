@@ -1,10 +1,7 @@
 # Notes
 
 ## Open questions about the spec
-- Should a negative influent be able to pass a minimum removal? The owner says that a removal is
-  negative if more went out than came in, and also that negative inputs go through the same formula.
-  Both can't hold for a negative influent: -10 in and 5 out gives 150, which is over 85. The formula
-  is followed, and README.md warns of it.
+None.
 
 ## Rules that must always hold
 1. The true value is never outside the bounds that I'm shown, however they're rounded. That goes for
@@ -20,6 +17,7 @@
 6. Text that isn't clearly a reading is refused, and never guessed at.
 7. The removal between two measured readings is exact, so exactly 85% is at a limit of 85, and never
    under it.
+8. A removal never passes a minimum above 0 when more certainly went out than came in.
 
 ## Other rules that a user would notice
 - "<0.5" runs from 0 up to 0.5, and a negative reading is refused, unless the caller says that the
@@ -80,8 +78,9 @@
 - It's (influent − effluent) ÷ influent × 100, and isn't cut off at 0 or at 100.
 - The influent is one true value, though the formula names it twice. So it's counted once, and the
   exception in rule 2 for an amount that's used twice doesn't apply to it.
-- Only an influent of exactly 0 gives nothing. One that could be 0 stands for its other values, as a
-  divisor does. So "<5" in and 2 out is less than 60, and "<5" in and 0 out is exactly 100.
+- An influent that can't be above 0 gives nothing. Any other stands for all of its values but 0, as a
+  divisor does, including negative ones. So "<5" in and 2 out is less than 60, and "<5" in and 0 out is
+  exactly 100. "<5" less a blank of 3 in, and 50 out, is "any value".
 - If it has only one possible value, it's all measured, and that value is its stand-in. Otherwise its
   measured portion is 0, and a stand-in is the formula on the two stand-ins. There's none if either
-  has none, or if the influent's is 0.
+  has none, or if the influent's isn't above 0.

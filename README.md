@@ -114,7 +114,7 @@ exact `compare(number)`.
 
 ## Percent removal
 `percent_removal(influent, effluent)` gives (influent − effluent) ÷ influent × 100 as an ordinary
-`Amount`, or none if the influent is exactly 0. Each is a reading or an earlier result, such as a
+`Amount`, or none if the influent can't be above 0. Each is a reading or an earlier result, such as a
 monthly mean.
 
 **A permit's removal is a minimum, so ask whether it may be under.** Not being `:under` doesn't mean
@@ -132,11 +132,12 @@ if readings.percent_removal(influent, effluent) is some(removal)
 Certainly at least 85%: it's more than 99 and at most 100.
 ```
 
-- If it has only one possible value, it's all measured. Otherwise its measured portion is 0.
-- Its stand-in is the same formula on the two stand-ins.
+- If it has only one possible value, it's all measured. Otherwise its measured portion is 0, and its
+  stand-in is the same formula on the two stand-ins, if the influent's is above 0.
 - It isn't cut off, so 40 in and 50 out is -25.
-- Negative inputs go through the same formula. **A negative influent turns its meaning around:** -10 in
-  and 5 out is 150, which is over 85. If you subtract blanks, check that the influent is over 0 too.
+- A negative effluent goes through the same formula, so 200 in and -2 out is 101.
+- Subtracting a blank can leave an influent on either side of 0. Its removal is then "any value",
+  unless the effluent is exactly 0.
 
 ## Speed
 A million readings take about a second for a total or a percentage, five to seven for a median or a
@@ -161,10 +162,11 @@ Bounds and verdicts, for a reading and for every calculation above:
 Removals:
 - The removal between two measured readings is exact, and is "at" a limit exactly when it equals it.
 - If a removal is certainly at least 85, and the true influent is above 0, then no more than 15% of it
-  went out. The same goes for any other minimum. A negative influent has no such promise.
+  went out. The same goes for any other minimum.
+- If more certainly went out than came in, a removal never passes a minimum above 0.
 
 Refusals:
-- A removal is none exactly when its influent is exactly 0.
+- A removal is none exactly when its influent can't be above 0.
 - A percentile fails exactly when `p` is out of range.
 - A geometric mean fails exactly when an entry could be negative, and gives the first one's index.
 - Otherwise a percentile, a geometric mean or a percentage is none only for an empty list.

@@ -350,4 +350,16 @@ pub proof fn certain_gain_never_passes(influent: Amount, effluent: Amount, minim
       and found.verdict(minimum) returns verdict {
     verdict.may_be_under
   }
+
+  // There's only a removal if the influent could be above 0, and there a gain makes it negative.
+  prove every came_in: Fraction {
+    if influent.bounds.holds(came_in) and came_in.top > 0 {
+      order(readings.removal_of(came_in, effluent.bounds.member()), minimum.value()) < 0
+    }
+  } by {
+    if influent.bounds.holds(came_in) and came_in.top > 0 {
+      gain_is_negative_removal(came_in, effluent.bounds.member())
+      fraction.signs_order(readings.removal_of(came_in, effluent.bounds.member()), minimum.value())
+    }
+  }
 }

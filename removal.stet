@@ -3,9 +3,10 @@
 part of readings
 
 // Returns (influent - effluent) / influent × 100. An influent that might be 0, such as "<5", is
-// taken to be its other values. Returns none if it's exactly 0.
+// taken to be its other values. Returns none if it can't be above 0, since the formula would then
+// make a gain look like a removal.
 pub fn percent_removal(influent: Amount, effluent: Amount) -> Amount? {
-  claim (result is none) == influent.bounds.is_only_zero()
+  claim (result is not none) == any x: Fraction { influent.bounds.holds(x) and x.top > 0 }
   claim if result is some(found) {
     holds_removals(found.bounds, influent.bounds, effluent.bounds)
   }
@@ -24,8 +25,10 @@ pub fn percent_removal(influent: Amount, effluent: Amount) -> Amount? {
 
   claim if result is some(found) { found.counts.is_sum(influent.counts, effluent.counts) }
 
+  if not influent.verdict(Number.of(0)).may_be_over { return none }
+
   // This form uses the influent once. Using it twice would give it two true values.
-  remaining = try effluent.bounds.divided_by(influent.bounds)
+  remaining = effluent.bounds.divided_by(influent.bounds) else panic("an influent of 0 was refused")
   all = Bounds.exactly(Number.of(100))
   deduction = remaining.times(Number.of(-100))
   range = all.plus(deduction)
@@ -39,6 +42,7 @@ pub fn percent_removal(influent: Amount, effluent: Amount) -> Amount? {
 
   Amount.from_parts(range, measured, influent.counts.plus(effluent.counts), convention => {
     came_in = try influent.substituted(convention)
+    if came_in.sign() <= 0 { return none }
     went_out = try effluent.substituted(convention)
     (try came_in.minus(went_out).divided_by(came_in)).times(Number.of(100))
   })

@@ -216,3 +216,8 @@ proof fn removal_limits_effluent(x: Fraction, y: Fraction, minimum: Fraction) {
   gap = allowed.top * actual.bottom - actual.top * allowed.bottom
   prove removal.top * minimum.bottom - minimum.top * removal.bottom == gap * x.bottom
 }
+
+proof fn gain_is_negative_removal(x: Fraction, y: Fraction) {
+  require x.top > 0, order(y, x) > 0
+  claim readings.removal_of(x, y).top < 0
+}

@@ -287,9 +287,9 @@ test "counts stay exact, however often a result is used again" (
   var amount = Input { kind, limit: Decimal { units: 1, places: 0 } }.amount()
   var uses = Number.of(1)
   for round in 0..130 {
-    // A result can be exactly 0, which is refused as a divisor or an influent, so that round adds.
-    amount = calculate(calculations[round % calculations.size], [amount, amount])
-      else zero_plus_itself(amount)
+    // A result can be refused as a divisor or an influent, so that round adds.
+    calculation = calculations[round % calculations.size]
+    amount = calculate(calculation, [amount, amount]) else refused_plus_itself(calculation, amount)
     uses = uses.plus(uses)
   }
 
@@ -305,7 +305,12 @@ test "counts stay exact, however often a result is used again" (
   }
 }
 
-fn zero_plus_itself(amount: Amount) -> Amount {
-  expect amount.bounds.exact() == Number.of(0)
+fn refused_plus_itself(calculation: Calculation, amount: Amount) -> Amount {
+  if calculation is :removal {
+    expect amount.bounds.high is some(high) and high.at.sign() <= 0
+  } else {
+    expect amount.bounds.exact() == Number.of(0)
+  }
+
   amount.plus(amount)
 }
