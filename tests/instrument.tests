@@ -1,0 +1,38 @@
+// What an instrument's limits and scale do to the text that's read from it.
+
+import readings { Counts, Instrument, parse }
+import ./helpers { number }
+
+fn ranged() -> Instrument {
+  Instrument { detection_limit: number("0.5"), upper_limit: number("2,000") }
+}
+
+fn outcome(text: Str, instrument: Instrument) -> Text {
+  found = parse(text, instrument) catch error { return "{error}" }
+  if found.counts == Counts(measured: 1) { "measured as {found}" } else { "{found}" }
+}
+
+fn within_range(text: Str) -> Text { outcome(text, ranged()) }
+
+test within_range {
+  "0"       => "the number is below the instrument's detection limit"
+  "0.49"    => "the number is below the instrument's detection limit"
+  "2,000.1" => "the number is above the instrument's upper limit"
+  "0.5"     => "measured as 0.5"
+  "2,000"   => "measured as 2,000"
+  "<0.1"    => "at least 0 and less than 0.1"
+  ">5,000"  => "more than 5,000"
+  "-3"      => "the reading goes below 0, which needs a signed scale"
+}
+
+test "a limit that wasn't given refuses nothing" {
+  expect outcome("9,999", Instrument { detection_limit: number("0.5") }) == "measured as 9,999"
+  expect outcome("0", Instrument { upper_limit: number("2,000") }) == "measured as 0"
+  expect outcome("0", Instrument {}) == "measured as 0"
+}
+
+test "a signed scale can have a negative detection limit" {
+  thermometer = Instrument { scale: :signed, detection_limit: number("-40") }
+  expect outcome("-40", thermometer) == "measured as -40"
+  expect outcome("-41", thermometer) == "the number is below the instrument's detection limit"
+}
