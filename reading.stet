@@ -1,6 +1,7 @@
 // What an instrument reports, and the ways that laboratories write it.
 
 import unicode
+import ./fraction { Fraction, order }
 import ./number { Number }
 
 pub type Reading =
@@ -66,6 +67,8 @@ const prefixes: List<(Text, Relation)> = [
 
 pub fn Reading.parse(text: Str, instrument: Instrument = Instrument {}) -> Reading
     fails ReadingError {
+  claim if succeeds and result is :measured(value) { instrument.could_measure(value.value()) }
+
   words = unicode.trim(text).lower_ascii()
   if too_low_words.has(words) {
     return :less_than(instrument.detection_limit else fail :no_detection_limit)
@@ -96,4 +99,10 @@ fn parse_number(text: Str, max_digits: Size) -> Number fails ReadingError {
       :too_many_digits(limit) => fail :too_many_digits(limit)
     }
   }
+}
+
+// Only claims use this. A limit that wasn't given rules nothing out.
+pub spec fn Instrument.could_measure(self, x: Fraction) -> Bool {
+  (@detection_limit is not some(least) or order(x, least.value()) >= 0)
+    and (@upper_limit is not some(most) or order(x, most.value()) <= 0)
 }

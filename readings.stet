@@ -51,6 +51,10 @@ pub type Fraction = fraction.Fraction
 
 // Reads a reading such as "1.25", "<0.5", "more than 2,000" or "ND".
 pub fn parse(text: Str, instrument: Instrument = Instrument {}) -> Amount fails ReadingError {
+  claim if succeeds and result.counts.measured.value() != 0 {
+    instrument.could_measure(result.measured.value())
+  }
+
   Amount.of(Reading.parse(text, instrument), instrument.scale)
 }
 

@@ -1,6 +1,6 @@
 // What an instrument's limits and scale do to the text that's read from it.
 
-import readings { Counts, Instrument, parse }
+import readings { Counts, Instrument, Number, Reading, Scale, parse }
 import ./helpers { number }
 
 fn ranged() -> Instrument {
@@ -35,4 +35,39 @@ test "a signed scale can have a negative detection limit" {
   thermometer = Instrument { scale: :signed, detection_limit: number("-40") }
   expect outcome("-40", thermometer) == "measured as -40"
   expect outcome("-41", thermometer) == "the number is below the instrument's detection limit"
+}
+
+type Small = Int where -3 <= it <= 3
+data Drawn { scale: Scale, least: Small?, most: Small? }
+
+fn Drawn.instrument(self) -> Instrument {
+  Instrument {
+    scale: @scale,
+    detection_limit: @least.map(limit => Number.of(limit)),
+    upper_limit: @most.map(limit => Number.of(limit)),
+  }
+}
+
+test "a plain number is measured just when it's within the limits" (drawn: Drawn, value: Small) {
+  text = each("{value}", " {value}.0 ", "{value}00e-2")
+  is_below = drawn.least is some(limit) and value < limit
+  is_above = drawn.most is some(limit) and value > limit
+  expect outcome(text, drawn.instrument())
+    == if value < 0 and drawn.scale is :non_negative {
+      "the reading goes below 0, which needs a signed scale"
+    } else if is_below {
+      "the number is below the instrument's detection limit"
+    } else if is_above {
+      "the number is above the instrument's upper limit"
+    } else {
+      "measured as {value}"
+    }
+
+  // The first of two steps has to refuse it, since the second doesn't know the limits.
+  if is_below or is_above { expect Reading.parse(text, drawn.instrument()) fails _ }
+}
+
+test "the limits make no difference to text that gives its own" (drawn: Drawn, limit: Small) {
+  text = "{each("<", "≤", ">", "≥")}{limit}"
+  expect outcome(text, drawn.instrument()) == outcome(text, Instrument { scale: drawn.scale })
 }
