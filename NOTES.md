@@ -18,10 +18,14 @@ None.
 7. The removal between two measured readings is exact, so exactly 85% is at a limit of 85, and never
    under it.
 8. A removal never passes a minimum above 0 when more certainly went out than came in.
+9. Whether text is read in one step or two, no plain number beyond its instrument's limits counts as
+   measured.
 
 ## Other rules that a user would notice
 - "<0.5" runs from 0 up to 0.5, and a negative reading is refused, unless the caller says that the
   scale is signed. Then "<0.5" has no lower bound.
+- A negative number on a scale that isn't signed is refused as negative, even if it's also beyond a
+  limit. A number that's beyond both limits, because they're the wrong way around, is refused as below.
 - A ratio stands for the quotients that exist, so 5 divided by "<0.5" is more than 10. Only a divisor
   that is exactly 0 is refused.
 - Bounds have no gaps, so they can cover values that a result couldn't have. 1 over a signed "<1" is

@@ -48,6 +48,18 @@ Values are taken to be 0 or more, and negative readings are refused. For tempera
 pass `Instrument { scale: :signed }`, and "<0.5" then has no lower bound. A number may have up to
 `max_digits` digits, which is 5,000 unless you change it.
 
+**A plain number is refused if the instrument couldn't have measured it,** since nobody can tell what
+it meant. Some laboratories write "0" for a non-detect. It fails with `:below_detection_limit` if it's
+below the `detection_limit`, and with `:above_upper_limit` if it's above the `upper_limit`. A number
+that equals a limit is measured, and a limit that you don't give refuses nothing. Text such as "<0.1"
+or ">5,000" gives its own limit, and is read as it's written.
+- **Estimates below the limit.** To count one as measured, read it with an instrument that has no
+  detection limit, as in `parse("0.3", Instrument { ..instrument, detection_limit: none })`. Do that
+  only for text that you know is an estimate, since it lets "0" through too.
+- **Results that are already corrected for dilution.** Multiply the limits by the dilution, and don't
+  scale the result again. At 1 in 10, limits of 0.5 and 2,000 become 5 and 20,000. Then "9,000" is
+  measured, and "ND" is less than 5.
+
 ## Calculations
 Each of these gives another `Amount`, so they can be combined. Factors, weights and limits are exact
 `Number`s, from `Number.of(10)`, `Number.parse("0.5")` or `Number.fraction(1, 3)`.
@@ -166,6 +178,8 @@ Removals:
 - If more certainly went out than came in, a removal never passes a minimum above 0.
 
 Refusals:
+- Text never counts as a measured number that's beyond its instrument's limits, in one step or two.
+  Which text is accepted, and the reason for a refusal, are only tested.
 - A removal is none exactly when its influent can't be above 0.
 - A percentile fails exactly when `p` is out of range.
 - A geometric mean fails exactly when an entry could be negative, and gives the first one's index.
@@ -181,8 +195,8 @@ Counts, measured portions and numbers:
 - A `Number` is always in lowest terms, and two are `==` exactly when their values are equal.
 
 Where those proofs stop:
-- They start from numbers, and end at the values that calls return. Reading text and printing it are
-  only tested.
+- They start from numbers, and end at the values that calls return. Which number a text stands for,
+  and how one is printed, are only tested.
 - They say that an answer is right, but not that a call never panics, or how long it takes. They rely
   on the claims of the `big` library.
 - They leave out the case where a divisor or an influent is really 0. So 5 over "<0.5" is over 10,

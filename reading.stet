@@ -15,7 +15,8 @@ pub type Reading =
 // is signed, so "<0.5" has no lower bound.
 pub type Scale = non_negative | signed
 
-// What's needed to understand an instrument's readings, beyond their text.
+// What's needed to understand an instrument's readings, beyond their text. A plain number that's
+// beyond one of its limits is refused.
 pub data Instrument {
   scale: Scale = :non_negative,
   detection_limit: Number? = none,  // "ND" and the like are less than this.
@@ -29,6 +30,8 @@ pub type ReadingError =
   | no_detection_limit
   | no_upper_limit
   | negative
+  | below_detection_limit
+  | above_upper_limit
 
 pub ReadingError is Shown {
   fn text(self) -> Text {
@@ -38,6 +41,8 @@ pub ReadingError is Shown {
       :no_detection_limit => "the reading gives no limit, so the instrument needs a detection_limit"
       :no_upper_limit => "the reading gives no limit, so the instrument needs an upper_limit"
       :negative => "the reading goes below 0, which needs a signed scale"
+      :below_detection_limit => "the number is below the instrument's detection limit"
+      :above_upper_limit => "the number is above the instrument's upper limit"
     }
   }
 }
@@ -89,7 +94,22 @@ pub fn Reading.parse(text: Str, instrument: Instrument = Instrument {}) -> Readi
     }
   }
 
-  :measured(parse_number(words, instrument.max_digits))
+  value = parse_number(words, instrument.max_digits)
+  if instrument.limit_broken_by(value) is some(refusal) {
+    // A number that the scale rules out gets the same reason, with or without limits.
+    fail if instrument.scale is :non_negative and value.sign() < 0 { :negative } else { refusal }
+  }
+
+  :measured(value)
+}
+
+// Nobody can tell what a plain number beyond a limit meant. Some laboratories write 0 for "ND".
+fn Instrument.limit_broken_by(self, value: Number) -> ReadingError? {
+  claim (result is none) == @could_measure(value.value())
+
+  if @detection_limit is some(limit) and value.compare(limit) < 0 { return :below_detection_limit }
+  if @upper_limit is some(limit) and value.compare(limit) > 0 { return :above_upper_limit }
+  none
 }
 
 fn parse_number(text: Str, max_digits: Size) -> Number fails ReadingError {

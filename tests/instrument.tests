@@ -71,3 +71,12 @@ test "the limits make no difference to text that gives its own" (drawn: Drawn, l
   text = "{each("<", "≤", ">", "≥")}{limit}"
   expect outcome(text, drawn.instrument()) == outcome(text, Instrument { scale: drawn.scale })
 }
+
+// README.md shows these.
+test "estimates and diluted results can still be read" {
+  expect outcome("0.3", Instrument { ..ranged(), detection_limit: none }) == "measured as 0.3"
+
+  diluted = Instrument { detection_limit: number("5"), upper_limit: number("20,000") }
+  expect outcome("9,000", diluted) == "measured as 9,000"
+  expect outcome("ND", diluted) == "at least 0 and less than 5"
+}
