@@ -1,6 +1,6 @@
 // What an instrument's limits and scale do to the text that's read from it.
 
-import readings { Counts, Instrument, Number, Reading, Scale, parse }
+import readings { Amount, Counts, Instrument, Number, Reading, Scale, parse }
 import ./helpers { number }
 
 fn ranged() -> Instrument {
@@ -35,6 +35,17 @@ test "a signed scale can have a negative detection limit" {
   thermometer = Instrument { scale: :signed, detection_limit: number("-40") }
   expect outcome("-40", thermometer) == "measured as -40"
   expect outcome("-41", thermometer) == "the number is below the instrument's detection limit"
+}
+
+test "a signed reading keeps its scale in two steps" {
+  thermometer = Instrument { scale: :signed }
+  found = each(parse("<5", thermometer), Amount.of(Reading.parse("<5", thermometer)))
+  expect "{found}" == "less than 5" and found.verdict(number("0")) == :undecided
+}
+
+test "a reading that isn't signed starts at 0 in two steps" {
+  found = each(parse("<5"), Amount.of(Reading.parse("<5")))
+  expect "{found}" == "at least 0 and less than 5"
 }
 
 type Small = Int where -3 <= it <= 3
