@@ -55,6 +55,10 @@ pub fn parse(text: Str, instrument: Instrument = Instrument {}) -> Amount fails 
     instrument.could_measure(result.measured.value())
   }
 
+  claim if succeeds and instrument.scale is :signed and result.counts.too_low.value() != 0 {
+    result.bounds.low is none
+  }
+
   Amount.of(Reading.parse(text, instrument), instrument.scale)
 }
 
