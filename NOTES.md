@@ -18,8 +18,8 @@ None.
 7. The removal between two measured readings is exact, so exactly 85% is at a limit of 85, and never
    under it.
 8. A removal never passes a minimum above 0 when more certainly went out than came in.
-9. Whether text is read in one step or two, no plain number beyond its instrument's limits counts as
-   measured.
+9. Whether text is read in one step or two, its instrument's scale is never silently lost, and no plain
+   number beyond that instrument's limits counts as measured.
 
 ## Other rules that a user would notice
 - "<0.5" runs from 0 up to 0.5, and a negative reading is refused, unless the caller says that the

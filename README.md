@@ -32,7 +32,9 @@ demo/main.stet is a longer example, which `stet build demo/main.stet -o tmp/demo
 
 ## Readings
 `parse(text, instrument)` returns an `Amount`, or fails with a `ReadingError`. If you already have
-the number, use `Amount.of(:less_than(limit))`.
+the number, use `Amount.of(:less_than(limit), :non_negative)`. To read in two steps, write
+`Amount.of(Reading.parse(text, instrument), instrument.scale)`. A `Reading` doesn't keep its scale, so
+`Amount.of` always has to be told it.
 
 | Text, in any case | Meaning |
 |-|-|
@@ -163,7 +165,8 @@ digits takes 13 seconds, and a limit of 5,000 digits takes six.
 
 ## What's proved
 Bounds and verdicts, for a reading and for every calculation above:
-- A reading's bounds hold exactly the values that it could stand for.
+- A reading's bounds hold exactly the values that it could stand for. One that `parse` finds too low on
+  a signed scale has no lower bound.
 - The true result is always within the result's bounds, and rounding them never leaves a value out.
 - Before rounding, neither end is further out than the result could reach. A scaled value, sum, total
   or mean could also be any value between its ends.
@@ -211,6 +214,7 @@ Where those proofs stop:
 
 ## What's only tested
 - Reading text, for limits and factors as well as readings, against examples and a grammar.
+- That a program which doesn't tell `Amount.of` the scale is refused by the compiler.
 - All that's printed, in a report or elsewhere: the numbers, the words for bounds and verdicts, "about",
   how close the rounding is, and how stand-ins are marked.
 - The values of stand-ins, against the same calculations on plain numbers.

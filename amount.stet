@@ -53,8 +53,9 @@ pub Amount is Shown {
   fn text(self) -> Text { @bounds.describe() }
 }
 
-// Fails if the reading goes below 0 on a scale that doesn't.
-pub fn Amount.of(reading: Reading, scale: Scale = :non_negative) -> Amount fails ReadingError {
+// Fails if the reading goes below 0 on a scale that doesn't. The scale has no default, since the
+// reading may have come from a signed instrument.
+pub fn Amount.of(reading: Reading, scale: Scale) -> Amount fails ReadingError {
   claim fails == (scale is :non_negative and goes_below_zero(reading))
   claim if succeeds {
     every x: Fraction { result.bounds.holds(x) == could_be(reading, scale, x) }

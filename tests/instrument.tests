@@ -39,12 +39,12 @@ test "a signed scale can have a negative detection limit" {
 
 test "a signed reading keeps its scale in two steps" {
   thermometer = Instrument { scale: :signed }
-  found = each(parse("<5", thermometer), Amount.of(Reading.parse("<5", thermometer)))
+  found = each(parse("<5", thermometer), Amount.of(Reading.parse("<5", thermometer), :signed))
   expect "{found}" == "less than 5" and found.verdict(number("0")) == :undecided
 }
 
 test "a reading that isn't signed starts at 0 in two steps" {
-  found = each(parse("<5"), Amount.of(Reading.parse("<5")))
+  found = each(parse("<5"), Amount.of(Reading.parse("<5"), :non_negative))
   expect "{found}" == "at least 0 and less than 5"
 }
 
