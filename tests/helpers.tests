@@ -19,3 +19,6 @@ pub fn report_line(report: Str, label: Str) -> Text? {
   [line] = report.lines().filter(line => line.starts_with(label)) else return none
   copy line.trim_prefix(label).trim()
 }
+
+// Measured readings from 1 to 1,000 in no order, such as "927.1".
+pub fn sample(index: Int) -> Amount { readings.parse("{1 + 7_919 * index % 999}.{index % 100}") }
