@@ -89,3 +89,28 @@ test "a number is called 'about' just when digits were dropped" (units: i32, pla
   expect number.describe(digits).starts_with("about ") == loses_digits
   if not loses_digits { expect Number.parse(number.describe(digits)) == number }
 }
+
+type Base = Int where 2 <= it <= 12
+type Length = Int where 0 <= it <= 1_500
+
+// A fraction whose terms have up to about 1,600 digits.
+data Long { start: i16, tail: i8, base: Base, length: Length }
+
+fn Long.number(self) -> Number {
+  power = Integer.from_int(@base).pow(@length)
+  reduced(power.mul_int(@start).add_int(@tail), power)
+}
+
+test "long numbers compare exactly, however many leading digits they share" (
+  long: Long,
+  gap: i8,
+  places: Length,
+) {
+  first = long.number()
+  second = first.plus(Number.parse("{gap}e-{places}"))
+  expect second.compare(first) == Int(gap).sign() and first.compare(second) == -Int(gap).sign()
+}
+
+test "long numbers compare as their difference does with 0" (a: Long, b: Long) {
+  expect a.number().compare(b.number()) == a.number().minus(b.number()).sign()
+}

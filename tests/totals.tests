@@ -1,4 +1,6 @@
-import readings { Amount, Counts, Weighted, mean, parse, total, weighted_mean, weighted_total }
+import readings {
+  Amount, Counts, Number, Weighted, mean, parse, total, weighted_mean, weighted_total,
+}
 import ./helpers { amounts, interval, number }
 
 fn weighted(reading: Str, weight: Str) -> Weighted {
@@ -45,3 +47,32 @@ test "a weighted mean counts an input whose weight is 0" {
 
 expect weighted_mean([weighted("1", "2"), weighted("1", "-1")]) fails :negative_weight(1)
 expect weighted_mean([weighted("1", "0")]) fails :no_weight
+
+type Base = Int where 1 <= it <= 12
+type Exponent = Int where 0 <= it <= 200
+
+// A reading, and a weight of top / base^exponent. Some such denominators are nearly the same, and
+// others have no factor in common.
+data Term { reading: u8, top: i8, base: Base, exponent: Exponent }
+
+fn Term.weighted(self) -> Weighted {
+  step = Number.fraction(1, @base) else panic("the base isn't 0")
+  var weight = Number.of(@top)
+  for _ in 0..@exponent { weight = weight.times(step) }
+
+  texts = ["1", "0.25", "<0.5", "≤3", ">2", "≥0.1"]
+  Weighted { amount: parse(texts[Int(@reading) % texts.size]), weight }
+}
+
+test "a total of long fractions is just what adding them in turn gives" (drawn: List<Term>) {
+  terms = drawn.map(term => term.weighted())
+  scaled = terms.map(term => term.amount.times(term.weight))
+  var sum = Amount.zero()
+  for amount in scaled { sum = sum.plus(amount) }
+
+  expect total(scaled) == sum and weighted_total(terms) == sum
+
+  // Here every denominator cancels.
+  opposites = scaled.map(amount => amount.times(Number.of(-1)))
+  expect total(scaled + opposites) == sum.plus(sum.times(Number.of(-1)))
+}
