@@ -1,8 +1,8 @@
 // Exact fractions of any size. With floats, 0.1 + 0.2 would be over a limit of 0.3.
 
-part number_text, proofs/number
+part leading_bits, number_text, proofs/leading_bits, proofs/number
 
-import big { Integer }
+import big { Integer, power }
 import decimal
 import ./fraction { Fraction, cancels, chain, order, whole }
 import ./gcd { Pair, bezout, cofactors, gcd, greatest_divisor, ignores_signs, mutual_multiples }
@@ -49,6 +49,7 @@ pub fn Number.compare(self, other: Number) -> Int {
   claim result == order(@value(), other.value())
 
   if @denominator == other.denominator { return @numerator.compare(other.numerator) }
+  if compare_leading_bits(self, other) is some(comparison) { return comparison }
   @numerator.mul(other.denominator).compare(other.numerator.mul(@denominator))
 }
 
