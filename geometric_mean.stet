@@ -191,14 +191,14 @@ spec fn product_reaches(side: bounds.Side, z: Fraction, amounts: [Amount]) -> Bo
   }
 }
 
-spec data ProductEnd { at: Fraction, is_closed: Bool }
+spec data FractionEnd { at: Fraction, is_closed: Bool }
 
-spec fn before_root(end: RootEdge?) -> ProductEnd? {
+spec fn before_root(end: RootEdge?) -> FractionEnd? {
   edge = try end
-  ProductEnd { at: edge.at.product(), is_closed: edge.is_closed }
+  FractionEnd { at: edge.at.product(), is_closed: edge.is_closed }
 }
 
-spec fn is_within(side: bounds.Side, x: Fraction, end: ProductEnd?) -> Bool {
+spec fn is_within(side: bounds.Side, x: Fraction, end: FractionEnd?) -> Bool {
   edge = end else return true
   bounds.outward(side, x, edge.at) < Int(edge.is_closed)
 }

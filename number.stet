@@ -158,7 +158,7 @@ internal fn Number.to_whole(self, rounding: Round) -> Int {
 // Returns the nearest float, or none if the number is too large for one.
 pub fn Number.to_float(self) -> F64? { @numerator.divide_to_float(@denominator) }
 
-fn without_factor(n: Integer, factor: Integer) -> Integer {
+internal fn without_factor(n: Integer, factor: Integer) -> Integer {
   proved require factor.value() > 0 and n.value() % factor.value() == 0
   claim result.value() * factor.value() == n.value()
 

@@ -10,15 +10,19 @@ part percentage
 part percentile
 part removal
 part report
+part sum
 part totals
+part proofs/batch_total
 part proofs/blend
 part proofs/geometric_mean
 part proofs/percentage, proofs/removal, proofs/totals
 
+import big { Integer }
 import ./amount
 import ./bounds
 import ./fraction { order, whole }
-import ./number
+import ./gcd { greatest_divisor }
+import ./number { without_factor }
 import ./ranks { Ranks }
 import ./reading
 import ./root

@@ -1,7 +1,7 @@
 // Totals and averages of many amounts.
 //
-// Each sum is of its two halves. The denominator of a total of ratios grows with every term, so
-// adding them one at a time would do arithmetic on a huge fraction for each.
+// A long list's sum is of its two halves. The denominator of a total of ratios grows with every
+// term, so adding them one at a time would do arithmetic on a huge fraction for each.
 
 part of readings
 
@@ -18,6 +18,9 @@ pub WeightError is Shown {
   }
 }
 
+// A list of up to this many is added up at once, which takes a copy of its numbers.
+const batch_size = 2_000
+
 pub fn total(amounts: [Amount]) -> Amount {
   claim every xs: List<Fraction> {
     if are_possible(xs, amounts) { result.bounds.holds(sum_of(xs)) }
@@ -32,9 +35,7 @@ pub fn total(amounts: [Amount]) -> Amount {
 
   decreases amounts.size
 
-  proof short_total(amounts)
-  if amounts.is_empty() { return Amount.zero() }
-  if amounts.size == 1 { return amounts[0] }
+  if amounts.size <= batch_size { return batch_total(amounts) }
 
   middle = amounts.size / 2
   first = total(amounts[..middle])
@@ -53,6 +54,42 @@ pub fn total(amounts: [Amount]) -> Amount {
   }
 
   sum
+}
+
+fn batch_total(amounts: [Amount]) -> Amount {
+  claim spans_totals(result.bounds, amounts)
+  claim result.measured.value().equals(sum_of(measured_portions(amounts)))
+  claim counts_all(result.counts, amounts)
+
+  low = total_edge(amounts.map(each => each.bounds.low))
+  high = total_edge(amounts.map(each => each.bounds.high))
+  range = Bounds.between(low, high) else panic("each amount's ends leave room")
+  proof ends_span_totals(range, amounts)
+
+  portions = amounts.map(each => each.measured)
+  prove root.values_of(portions) == measured_portions(amounts)
+  measured = sum_numbers(portions)
+  Amount.from_parts(range, measured, total_counts(amounts), convention => {
+    sum_numbers(try substituted_each(amounts, convention))
+  })
+}
+
+// Adds up one side's ends. A total only reaches its end if every term reaches its own.
+fn total_edge(ends: [Edge?]) -> Edge? {
+  claim is_same_end(fraction_end(result), end_of_total(ends)) by { total_end_at_once(ends) }
+
+  var terms = List<Number>(), is_closed = true
+  for index, end in ends {
+    invariant ends[..index].all(each => each is not none)
+    invariant root.values_of(terms) == end_values(ends[..index])
+    invariant is_closed == ends[..index].all(each => each is some(edge) and edge.is_closed)
+
+    edge = try end
+    terms.push(edge.at)
+    is_closed = is_closed and edge.is_closed
+  }
+
+  Edge { at: sum_numbers(terms), is_closed }
 }
 
 // Returns none if there are no amounts.
@@ -112,9 +149,12 @@ pub fn weighted_total(terms: [Weighted]) -> Amount {
 
   decreases terms.size
 
-  proof short_weighted_total(terms)
-  if terms.is_empty() { return Amount.zero() }
-  if terms.size == 1 { return terms[0].amount.times(terms[0].weight) }
+  if terms.size <= batch_size {
+    scaled = terms.map(term => term.amount.times(term.weight))
+    found = batch_total(scaled)
+    proof scaled_total_is_weighted(found, scaled, terms)
+    return found
+  }
 
   middle = terms.size / 2
   first = weighted_total(terms[..middle])
@@ -170,7 +210,8 @@ pub fn weighted_mean(terms: [Weighted]) -> Amount fails WeightError {
     fail :negative_weight(index)
   }
 
-  total_weight = sum_weights(terms)
+  total_weight = sum_numbers(terms.map(term => term.weight))
+  prove root.values_of(terms.map(term => term.weight)) == weights
   proof fraction.equal_reciprocals(total_weight.value(), sum_of(weights))
   factor = total_weight.reciprocal() else fail :no_weight
   sum = weighted_total(terms)
@@ -186,26 +227,6 @@ pub fn weighted_mean(terms: [Weighted]) -> Amount fails WeightError {
   average
 }
 
-fn sum_weights(terms: [Weighted]) -> Number {
-  spec weights = terms.map(term => term.weight.value())
-
-  claim result.value().equals(sum_of(weights))
-  decreases terms.size
-
-  proof short_sum(weights)
-  if terms.is_empty() { return Number.of(0) }
-  if terms.size == 1 { return terms[0].weight }
-
-  middle = terms.size / 2
-  first = sum_weights(terms[..middle])
-  second = sum_weights(terms[middle..])
-  sum = first.plus(second)
-  prove terms[..middle].map(term => term.weight.value()) == weights[..middle]
-  prove terms[middle..].map(term => term.weight.value()) == weights[middle..]
-  proof sums_add(first.value(), second.value(), sum.value(), weights, middle)
-  sum
-}
-
 // The claims above are written in terms of these definitions, which are never compiled.
 
 // Whether xs could be the true values of the amounts.
@@ -215,6 +236,16 @@ pub spec fn are_possible(xs: [Fraction], amounts: [Amount]) -> Bool {
 
 pub spec fn is_possible_total(z: Fraction, amounts: [Amount]) -> Bool {
   any xs: List<Fraction> { are_possible(xs, amounts) and sum_of(xs).equals(z) }
+}
+
+// Whether the bounds hold every possible total, and nothing else.
+spec fn spans_totals(within: Bounds, amounts: [Amount]) -> Bool {
+  (every xs: List<Fraction> {
+    if are_possible(xs, amounts) { within.holds(sum_of(xs)) }
+  })
+    and (every z: Fraction {
+      if within.holds(z) { is_possible_total(z, amounts) }
+    })
 }
 
 pub spec fn is_possible_weighted_total(z: Fraction, terms: [Weighted]) -> Bool {

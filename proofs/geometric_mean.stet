@@ -3,28 +3,28 @@
 
 part of readings
 
-spec fn as_factor(end: Edge?) -> ProductEnd? {
+spec fn fraction_end(end: Edge?) -> FractionEnd? {
   edge = try end
-  ProductEnd { at: edge.at.value(), is_closed: edge.is_closed }
+  FractionEnd { at: edge.at.value(), is_closed: edge.is_closed }
 }
 
-spec fn is_zero_end(end: ProductEnd?) -> Bool {
+spec fn is_zero_end(end: FractionEnd?) -> Bool {
   end is some(edge) and edge.is_closed and edge.at.top == 0
 }
 
-spec fn multiplied_ends(first: ProductEnd?, second: ProductEnd?) -> ProductEnd? {
+spec fn multiplied_ends(first: FractionEnd?, second: FractionEnd?) -> FractionEnd? {
   if is_zero_end(first) or is_zero_end(second) {
-    return ProductEnd { at: whole(0), is_closed: true }
+    return FractionEnd { at: whole(0), is_closed: true }
   }
 
   a = try first
   b = try second
-  ProductEnd { at: a.at.times(b.at), is_closed: a.is_closed and b.is_closed }
+  FractionEnd { at: a.at.times(b.at), is_closed: a.is_closed and b.is_closed }
 }
 
-spec fn end_of_product(ends: [Edge?]) -> ProductEnd? {
-  if ends.size == 0 { return ProductEnd { at: whole(1), is_closed: true } }
-  multiplied_ends(end_of_product(ends[..ends.size - 1]), as_factor(ends[ends.size - 1]))
+spec fn end_of_product(ends: [Edge?]) -> FractionEnd? {
+  if ends.size == 0 { return FractionEnd { at: whole(1), is_closed: true } }
+  multiplied_ends(end_of_product(ends[..ends.size - 1]), fraction_end(ends[ends.size - 1]))
 }
 
 spec fn end_values(ends: [Edge?]) -> [Fraction] {
@@ -37,9 +37,9 @@ proof fn product_end_at_once(ends: [Edge?]) {
 
   claim is_zero_end(end_of_product(ends)) == has_zero
   claim if has_zero {
-    end_of_product(ends) == ProductEnd { at: whole(0), is_closed: true }
+    end_of_product(ends) == FractionEnd { at: whole(0), is_closed: true }
   } else if ends.all(each => each is not none) {
-    end_of_product(ends) == ProductEnd {
+    end_of_product(ends) == FractionEnd {
       at: fraction.product_of(end_values(ends)),
       is_closed: ends.all(each => each is some(edge) and edge.is_closed),
     }
@@ -64,14 +64,14 @@ spec fn ends_of(side: bounds.Side, amounts: [Amount]) -> [Edge?] {
 }
 
 // What an end of something that can't be negative is like.
-spec fn is_unsigned_end(side: bounds.Side, end: ProductEnd?) -> Bool {
+spec fn is_unsigned_end(side: bounds.Side, end: FractionEnd?) -> Bool {
   edge = end else return side is :high
   edge.at.top > 0 or (edge.at.top == 0 and (side is :low or edge.is_closed))
 }
 
 proof fn own_end_is_unsigned(side: bounds.Side, within: Bounds) {
   require not could_be_negative(within)
-  claim is_unsigned_end(side, as_factor(within.end(side)))
+  claim is_unsigned_end(side, fraction_end(within.end(side)))
   claim every x: Fraction {
     if within.holds(x) { x.top >= 0 }
   }
@@ -100,7 +100,7 @@ proof fn last_end_splits(side: bounds.Side, amounts: [Amount]) {
 
   claim end_of_product(ends_of(side, amounts)) == multiplied_ends(
     end_of_product(ends_of(side, amounts[..last])),
-    as_factor(amounts[last].bounds.end(side)),
+    fraction_end(amounts[last].bounds.end(side)),
   )
 }
 
@@ -108,8 +108,8 @@ proof fn two_factors_are_held(
   side: bounds.Side,
   x: Fraction,
   y: Fraction,
-  first: ProductEnd?,
-  second: ProductEnd?,
+  first: FractionEnd?,
+  second: FractionEnd?,
 ) {
   require x.top >= 0, y.top >= 0, is_unsigned_end(side, first), is_unsigned_end(side, second)
   require is_within(side, x, first), is_within(side, y, second)
@@ -139,7 +139,7 @@ proof fn product_is_held(side: bounds.Side, xs: [Fraction], amounts: [Amount]) {
       fraction.product_of(xs[..last]),
       xs[last],
       end_of_product(ends_of(side, amounts[..last])),
-      as_factor(amounts[last].bounds.end(side)),
+      fraction_end(amounts[last].bounds.end(side)),
     )
   }
 }
@@ -147,7 +147,7 @@ proof fn product_is_held(side: bounds.Side, xs: [Fraction], amounts: [Amount]) {
 spec data Factors { x: Fraction, y: Fraction }
 
 // A value that isn't negative and is within an end. It's 0 if that's the closed end.
-spec fn some_factor(side: bounds.Side, end: ProductEnd?) -> Fraction {
+spec fn some_factor(side: bounds.Side, end: FractionEnd?) -> Fraction {
   opaque
 
   require is_unsigned_end(side, end)
@@ -163,8 +163,8 @@ spec fn some_factor(side: bounds.Side, end: ProductEnd?) -> Fraction {
 spec fn inner_factor(
   side: bounds.Side,
   z: Fraction,
-  first: ProductEnd?,
-  second: ProductEnd?,
+  first: FractionEnd?,
+  second: FractionEnd?,
 ) -> Fraction {
   opaque
 
@@ -194,8 +194,8 @@ spec fn inner_factor(
 spec fn factors_reaching(
   side: bounds.Side,
   z: Fraction,
-  first: ProductEnd?,
-  second: ProductEnd?,
+  first: FractionEnd?,
+  second: FractionEnd?,
 ) -> Factors {
   opaque
 
@@ -252,7 +252,8 @@ spec fn values_reaching(side: bounds.Side, z: Fraction, amounts: [Amount]) -> [F
     last_end_splits(side, amounts)
   }
 
-  target = factors_reaching(side, z, end_of_product(ends_of(side, rest)), as_factor(last.end(side)))
+  target =
+    factors_reaching(side, z, end_of_product(ends_of(side, rest)), fraction_end(last.end(side)))
   xs = values_reaching(side, target.x, rest)
   y = last.reaching(side, target.y)
   proof {
@@ -307,7 +308,7 @@ spec fn has_outcome(amounts: [Amount], limit: Fraction, outcome: Int) -> Bool {
 }
 
 // If an end is past the limit, then so is the product of some true values.
-proof fn end_is_past(side: bounds.Side, end: ProductEnd?, amounts: [Amount], power: Fraction) {
+proof fn end_is_past(side: bounds.Side, end: FractionEnd?, amounts: [Amount], power: Fraction) {
   require every z: Fraction {
     if is_within(side, z, end) { product_reaches(side, z, amounts) }
   }

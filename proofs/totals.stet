@@ -33,6 +33,24 @@ proof fn sums_add(first: Fraction, second: Fraction, sum: Fraction, xs: [Fractio
   fraction.equal_sums(sum, first, second, sum_of(xs[..middle]), sum_of(xs[middle..]))
 }
 
+proof fn numbers_add(
+  first: Fraction,
+  second: Fraction,
+  sum: Fraction,
+  terms: [Number],
+  middle: Int,
+) {
+  require 0 <= middle <= terms.size <= Size.max_items(), sum.equals(first.plus(second))
+  require first.equals(sum_of(root.values_of(terms[..middle])))
+  require second.equals(sum_of(root.values_of(terms[middle..])))
+  claim sum.equals(sum_of(root.values_of(terms)))
+
+  prove root.values_of(terms[..middle]) == root.values_of(terms)[..middle]
+  prove root.values_of(terms[middle..]) == root.values_of(terms)[middle..]
+
+  sums_add(first, second, sum, root.values_of(terms), middle)
+}
+
 proof fn portions_split(amounts: [Amount], middle: Int) {
   require 0 <= middle <= amounts.size <= Size.max_items()
   claim measured_portions(amounts[..middle]) == measured_portions(amounts)[..middle]
@@ -59,30 +77,6 @@ proof fn counts_add(first: Counts, second: Counts, sum: Counts, amounts: [Amount
   require 0 <= middle <= amounts.size <= Size.max_items(), sum.is_sum(first, second)
   require counts_all(first, amounts[..middle]), counts_all(second, amounts[middle..])
   claim counts_all(sum, amounts)
-}
-
-proof fn short_total(amounts: [Amount]) {
-  claim every z: Fraction {
-    if amounts.is_empty() and z.equals(whole(0)) { is_possible_total(z, amounts) }
-  } by {
-    xs: List<Fraction> = []
-    if amounts.is_empty() { prove are_possible(xs, amounts) and sum_of(xs) == whole(0) }
-  }
-
-  claim every z: Fraction {
-    if amounts.size == 1 and amounts[0].bounds.holds(z) { is_possible_total(z, amounts) }
-  } by {
-    xs: List<Fraction> = [z]
-    short_sum(xs)
-  }
-
-  claim every xs: List<Fraction> {
-    if xs.size == 1 { sum_of(xs) == xs[0] }
-  }
-
-  claim if amounts.size == 1 {
-    sum_of(measured_portions(amounts)) == amounts[0].measured.value()
-  }
 }
 
 proof fn totals_are_held(
@@ -266,44 +260,6 @@ proof fn weighted_portions_add(
   portions_split(amounts_of(terms), middle)
   weighted_sum_splits(measured_portions(amounts_of(terms)), terms, middle)
   fraction.equal_sums(sum, first, second, front, back)
-}
-
-proof fn short_weighted_total(terms: [Weighted]) {
-  claim every z: Fraction {
-    if terms.is_empty() and z.equals(whole(0)) { is_possible_weighted_total(z, terms) }
-  } by {
-    xs: List<Fraction> = []
-    if terms.is_empty() {
-      prove are_possible(xs, amounts_of(terms)) and weighted_sum_of(xs, terms) == whole(0)
-    }
-  }
-
-  claim every z: Fraction {
-    every x: Fraction {
-      if terms.size == 1
-          and terms[0].amount.bounds.holds(x)
-          and x.times(terms[0].weight.value()).equals(z) {
-        is_possible_weighted_total(z, terms)
-      }
-    }
-  } by {
-    if terms.size == 1
-        and terms[0].amount.bounds.holds(x)
-        and x.times(terms[0].weight.value()).equals(z) {
-      xs: List<Fraction> = [x]
-      prove are_possible(xs, amounts_of(terms)) and weighted_sum_of(xs, terms).equals(z)
-    }
-  }
-
-  claim every xs: List<Fraction> {
-    if xs.size == 1 and terms.size == 1 {
-      weighted_sum_of(xs, terms) == xs[0].times(terms[0].weight.value())
-    }
-  } by {
-    if xs.size == 1 and terms.size == 1 {
-      fraction.zero_adds_nothing(xs[0].times(terms[0].weight.value()))
-    }
-  }
 }
 
 proof fn weighted_totals_are_held(

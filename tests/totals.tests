@@ -67,12 +67,29 @@ fn Term.weighted(self) -> Weighted {
 test "a total of long fractions is just what adding them in turn gives" (drawn: List<Term>) {
   terms = drawn.map(term => term.weighted())
   scaled = terms.map(term => term.amount.times(term.weight))
-  var sum = Amount.zero()
-  for amount in scaled { sum = sum.plus(amount) }
-
+  sum = added_in_turn(scaled)
   expect total(scaled) == sum and weighted_total(terms) == sum
 
   // Here every denominator cancels.
   opposites = scaled.map(amount => amount.times(Number.of(-1)))
   expect total(scaled + opposites) == sum.plus(sum.times(Number.of(-1)))
+}
+
+// Short lists are added by halves, longer ones over one denominator, and the longest in batches.
+test "a long list's total is just what adding it up in turn gives" {
+  size = each(63, 64, 2_000, 2_001)
+  base = each(1, 10, 12)
+  terms = List.filled_by(size, index => {
+    Term { reading: u8(index % 4), top: i8(index % 7 - 3), base, exponent: index % 50 }.weighted()
+  })
+
+  scaled = terms.map(term => term.amount.times(term.weight))
+  expect total(scaled) == added_in_turn(scaled) and weighted_total(terms) == added_in_turn(scaled)
+}
+
+fn added_in_turn(terms: [Amount]) -> Amount {
+  var sum = Amount.zero()
+  for amount in terms { sum = sum.plus(amount) }
+
+  sum
 }
