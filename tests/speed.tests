@@ -1,7 +1,10 @@
 // Calculations whose exact fractions grow to many thousands of digits. Each test takes seconds, and
 // runs into a test's limits if a calculation does far more work than it needs to.
 
-import readings { Amount, Number, Weighted, mean, parse, total, weighted_mean, weighted_total }
+import readings {
+  Amount, Number, Weighted, geometric_mean, mean, parse, total, weighted_mean, weighted_total,
+}
+import ./helpers { sample }
 
 // One reading in five is a non-detect, so that a sum's ends have different denominators.
 fn reading(index: Int) -> Amount {
@@ -43,4 +46,19 @@ test "a running total of 15,000 ratios" {
   for ratio in ratios(15_000) { sum = sum.plus(ratio) }
 
   expect sum.bounds.describe(3) == "more than 0.0119 and less than 0.0134"
+}
+
+fn measured_ratios() -> List<Amount> {
+  List.filled_by(10_000, index => {
+    divisor = parse("{100_000 + 7_919 * index % 900_000}")
+    sample(index).divided_by(divisor) else panic("the divisor isn't 0")
+  })
+}
+
+test "the verdict of a geometric mean of 10,000 ratios against their mean" {
+  entries = measured_ratios()
+  typical = geometric_mean(entries) else panic("there are entries")
+  limit = mean(entries)?.bounds.exact() else panic("they were all measured")
+  expect "{typical}" == "about 0.000780088" and limit.describe() == "about 0.00128092"
+  expect typical.verdict(limit) == :under
 }
