@@ -46,3 +46,25 @@ test "a root that's a fraction rounds just as that fraction does" (
   expect root.describe(digits) == value.describe(digits)
   expect root.bounds(digits) == Bounds.exactly(value).rounded(digits)
 }
+
+type Places = Int where 0 <= it <= 3_000
+
+test "a root compares exactly with a long number, however close that is" (
+  units: u16,
+  divisor: Degree,
+  exponent: Exponent,
+  degree: Degree,
+  places: Places,
+) {
+  value = Number.parse("{units}e{exponent}").divided_by(Number.of(divisor)) else panic("it isn't 0")
+  root = Root.of_product(List.filled(degree, value))
+
+  // The gap is long even where it's wide.
+  gap = Number.parse("1e-{places}").plus(Number.parse("1e-4000"))
+  expect root.compare(value.plus(gap)) == -1 and root.compare(value.minus(gap)) == 1
+}
+
+test "a root can equal a long number" {
+  value = Number.parse("0.{"7".repeat(2_000)}")
+  expect Root.of_product(List.filled(each(1, 2, 5), value)).compare(value) == 0
+}

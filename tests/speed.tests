@@ -4,7 +4,7 @@
 import readings {
   Amount, Number, Weighted, geometric_mean, mean, parse, total, weighted_mean, weighted_total,
 }
-import ./helpers { sample }
+import ./helpers { number, sample }
 
 // One reading in five is a non-detect, so that a sum's ends have different denominators.
 fn reading(index: Int) -> Amount {
@@ -61,4 +61,20 @@ test "the verdict of a geometric mean of 10,000 ratios against their mean" {
   limit = mean(entries)?.bounds.exact() else panic("they were all measured")
   expect "{typical}" == "about 0.000780088" and limit.describe() == "about 0.00128092"
   expect typical.verdict(limit) == :under
+}
+
+// Each limit has over 20,000 digits, and shares at most the first hundred with the result.
+test "a geometric mean's verdict against any long limit that isn't very close" {
+  entries = measured_ratios()
+  typical = geometric_mean(entries) else panic("there are entries")
+  tiny = total(entries).measured.times(number("1e-200"))
+  expect typical.verdict(tiny) == :over and typical.verdict(tiny.negated()) == :over
+  expect typical.verdict(tiny.times(number("1e4000"))) == :under
+
+  for digits in [u16(1), 10, 100] {
+    around = typical.bounds(digits)
+    (low, high) = (around.low else panic("it has one"), around.high else panic("it has one"))
+    expect typical.verdict(low.at.plus(tiny.negated())) == :over
+    expect typical.verdict(high.at.plus(tiny)) == :under
+  }
 }
