@@ -52,7 +52,33 @@ pub fn Root.compare(self, other: Number) -> Int {
   claim result == root_order(@product(), @degree, other.value())
 
   if other.sign() < 0 { return 1 }
+
+  // A long number's power is huge, and the root's first digits usually settle it. Finding those
+  // takes several powers, so it's only tried while they and the root's own terms are far shorter.
+  own_bits = bit_length_of(@top, @bottom) / @degree
+  other_bits = bit_length_of(other.numerator, other.denominator)
+  var wanted = 6
+  while Digits.of(wanted) is some(digits) and 8 * (own_bits + 4 * wanted) < other_bits {
+    (below, above) = @neighbors(digits)
+    proof roots_follow_numbers(@product(), @degree, other.value(), below.value())
+    proof roots_follow_numbers(@product(), @degree, above.value(), other.value())
+    if other.compare(below) < 0 { return 1 }
+    if other.compare(above) > 0 { return -1 }
+    wanted *= 4
+  }
+
+  @compare_by_power(other)
+}
+
+fn Root.compare_by_power(self, other: Number) -> Int {
+  require other.sign() >= 0
+  claim result == root_order(@product(), @degree, other.value())
+
   @top.mul(other.denominator.pow(@degree)).compare(other.numerator.pow(@degree).mul(@bottom))
+}
+
+fn bit_length_of(top: Integer, bottom: Integer) -> Int {
+  max(top.magnitude.bit_length(), bottom.magnitude.bit_length())
 }
 
 internal fn Root.has_same_product(self, other: Root) -> Bool {
@@ -111,7 +137,7 @@ fn Root.neighbors(self, digits: Digits) -> (Number, Number) {
     below.value(),
     above.value(),
   )
-  if @compare(below) == 0 { (below, below) } else { (below, above) }
+  if @compare_by_power(below) == 0 { (below, below) } else { (below, above) }
 }
 
 // The claims above are written in terms of these definitions, which are never compiled.

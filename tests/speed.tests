@@ -48,26 +48,25 @@ test "a running total of 15,000 ratios" {
   expect sum.bounds.describe(3) == "more than 0.0119 and less than 0.0134"
 }
 
-fn measured_ratios() -> List<Amount> {
-  List.filled_by(10_000, index => {
+fn measured_ratios(count: Size) -> List<Amount> {
+  List.filled_by(count, index => {
     divisor = parse("{100_000 + 7_919 * index % 900_000}")
     sample(index).divided_by(divisor) else panic("the divisor isn't 0")
   })
 }
 
 test "the verdict of a geometric mean of 10,000 ratios against their mean" {
-  entries = measured_ratios()
+  entries = measured_ratios(10_000)
   typical = geometric_mean(entries) else panic("there are entries")
   limit = mean(entries)?.bounds.exact() else panic("they were all measured")
   expect "{typical}" == "about 0.000780088" and limit.describe() == "about 0.00128092"
   expect typical.verdict(limit) == :under
 }
 
-// Each limit has over 20,000 digits, and shares at most the first hundred with the result.
+// Each limit has 80,000 digits, and shares at most the first hundred with the result.
 test "a geometric mean's verdict against any long limit that isn't very close" {
-  entries = measured_ratios()
-  typical = geometric_mean(entries) else panic("there are entries")
-  tiny = total(entries).measured.times(number("1e-200"))
+  typical = geometric_mean(measured_ratios(2_000)) else panic("there are entries")
+  tiny = number("1e-200").plus(Number.parse("1e-80000", max_digits: 80_000))
   expect typical.verdict(tiny) == :over and typical.verdict(tiny.negated()) == :over
   expect typical.verdict(tiny.times(number("1e4000"))) == :under
 
