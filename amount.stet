@@ -174,7 +174,7 @@ pub fn Amount.times(self, factor: Number) -> Amount {
   claim result.measured.value().equals(@measured.value().times(factor.value()))
   claim result.counts == @counts
 
-  Amount.from_parts(@bounds.times(factor), @measured.times(factor), @counts, convention => {
+  Amount.from_parts(@bounds.times(factor), @measured.times(factor), copy @counts, convention => {
     (try @substituted(convention)).times(factor)
   })
 }

@@ -28,7 +28,45 @@ fn removal_report(influent: Amount, effluent: Str) -> Text fails Failed {
   readings.report(found, ReportOptions { limit: Number.of(85), stand_ins: copy Convention.all })
 }
 
+fn sample(index: Int) -> Amount { readings.parse("{1 + 7_919 * index % 999}.{index % 100}") }
+
+// Two years of hourly averages, whose last has about 17,000 digits.
+fn check_running_averages() {
+  (keep, gain) = (Number.parse("0.9"), Number.parse("0.1"))
+  var average = sample(1), averages = List<Amount>()
+  for index in 0..17_520 {
+    reading = if index % 5 == 0 { readings.parse("<0.5") } else { sample(index) }
+    average = average.times(keep).plus(reading.times(gain))
+    averages.push(average)
+  }
+
+  check("a maximum of averages", "more than 844.714 and less than 844.756", () => {
+    readings.report(readings.maximum(averages) else fail Failed { why: "there's no maximum" })
+  })
+
+  check("a mean of averages", "more than 400.813 and less than 400.914", () => {
+    readings.report(readings.mean(averages) else fail Failed { why: "there's no mean" })
+  })
+}
+
+fn check_computed_limit() {
+  ratios = List.filled_by(100_000, index => {
+    divisor = readings.parse("{100_000 + 7_919 * index % 900_000}")
+    sample(index).divided_by(divisor) else panic("the divisor isn't 0")
+  })
+
+  limit = readings.mean(ratios)?.bounds.exact() else panic("they were all measured")
+  check("a geometric mean against a mean", "Verdict:  under the limit", () => {
+    found = readings.geometric_mean(ratios) catch _ { none }
+    options = ReportOptions { limit }
+    readings.report(found else fail Failed { why: "there's no geometric mean" }, options)
+  })
+}
+
 fn main() {
+  check_running_averages()
+  check_computed_limit()
+
   million = samples(1_000_000, cutoff: 900_000)
   check("a percentile", "Result:   more than 900,000\nMeasured: 810,000\n", () => {
     found = readings.percentile(million, Number.of(90), :interpolated) catch _ { none }
