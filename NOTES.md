@@ -20,6 +20,8 @@ None.
 8. A removal never passes a minimum above 0 when more certainly went out than came in.
 9. Whether text is read in one step or two, its instrument's scale is never silently lost, and no plain
    number beyond that instrument's limits counts as measured.
+10. Nothing is made faster at the cost of exactness: every bound and verdict is exact, however close
+    the limit is.
 
 ## Other rules that a user would notice
 - "<0.5" runs from 0 up to 0.5, and a negative reading is refused, unless the caller says that the

@@ -159,9 +159,14 @@ percentile, and 1 GB to hold. Totals of many ratios are slower, since their exac
 with six-digit divisors, 100,000 take three seconds and a million take a minute. `total` is much
 faster on those than `plus` in a loop.
 
+A running average gains a digit or so at each step. The maximum, median or mean of a year of hourly
+ones (8,760) takes about half a second, and twice as many take four times as long. Adding them with
+`plus` in a loop takes 40 seconds, and so does their geometric mean.
+
 A report on the geometric mean of 10,000 readings takes under a second, with every stand-in, and one
 on a million takes 40. The time grows with the digits too: on 10,000 readings, a report to 1,000
-digits takes 13 seconds, and a limit of 5,000 digits takes six.
+digits takes 13 seconds. A long limit, such as a computed mean, is only slow if it's very close to the
+result. One that matches it to 2,000 digits takes a few seconds, or up to a minute if it's far longer.
 
 ## What's proved
 Bounds and verdicts, for a reading and for every calculation above:
@@ -189,6 +194,7 @@ Refusals:
 - Otherwise a percentile, a geometric mean or a percentage is none only for an empty list.
 
 Counts, measured portions and numbers:
+- Comparing two `Number`s, or a `Root` with a `Number`, is exact however close they are.
 - Every calculation counts each input once, as measured, too low or too high.
 - A reading beyond a limit has a measured portion of 0.
 - The measured portion of a scaled value, total or mean is the same calculation on its inputs' portions.
@@ -223,4 +229,5 @@ Where those proofs stop:
 - A geometric mean's `exact()`, `measured()` and `unknown()`, and that its bounds are rounded no
   further than the digits need.
 - That all of an exact result counts as measured, except for a removal, where that's proved.
-- Speed, on some long lists and chains of calculations. Others can take minutes, as REVIEWS.md shows.
+- Speed, on some long lists and chains of calculations. Others can take minutes, such as the mean of
+  100,000 removals whose influents have 16 digits.
