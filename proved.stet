@@ -119,8 +119,15 @@ pub proof fn verdict_on_weighted_mean(terms: [Weighted], limit: Number, statemen
   }
 
   if readings.weighted_mean(terms) returns average {
+    // These keep the search short, and so steady from one edit to the next.
     bounds_decide(average, limit, statement)
-    neighbors_agree(limit.value())
+    weighted_mean_decides(
+      average.bounds,
+      terms,
+      sum_of(terms.map(term => term.weight.value())).reciprocal(),
+      limit,
+      statement,
+    )
   }
 }
 

@@ -75,6 +75,36 @@ proof fn sum_decides(
   neighbors_agree(limit.value())
 }
 
+proof fn weighted_mean_decides(
+  average: Bounds,
+  terms: [Weighted],
+  share: Fraction,
+  limit: Number,
+  statement: Verdict,
+) {
+  require every xs: List<Fraction> {
+    if are_possible(xs, amounts_of(terms)) {
+      average.holds(weighted_sum_of(xs, terms).times(share))
+    }
+  }
+
+  require every z: Fraction {
+    if average.holds(z) {
+      any xs: List<Fraction> {
+        are_possible(xs, amounts_of(terms)) and weighted_sum_of(xs, terms).times(share).equals(z)
+      }
+    }
+  }
+
+  claim is_true_within(statement, average, limit) == every xs: List<Fraction> {
+    if are_possible(xs, amounts_of(terms)) {
+      is_true_of(statement, weighted_sum_of(xs, terms).times(share), limit)
+    }
+  }
+
+  neighbors_agree(limit.value())
+}
+
 proof fn median_decides(found: Bounds, amounts: [Amount], limit: Number, statement: Verdict) {
   require every xs: List<Fraction> {
     every a: Fraction {
