@@ -13,7 +13,6 @@ fn sum_numbers(terms: [Number]) -> Number {
   claim result.value().equals(sum_of(root.values_of(terms)))
   decreases terms.size
 
-  proof short_sum(root.values_of(terms))
   if terms.is_empty() { return Number.of(0) }
   if terms.size == 1 { return terms[0] }
 

@@ -80,7 +80,6 @@ fn total_edge(ends: [Edge?]) -> Edge? {
 
   var terms = List<Number>(), is_closed = true
   for index, end in ends {
-    invariant ends[..index].all(each => each is not none)
     invariant root.values_of(terms) == end_values(ends[..index])
     invariant is_closed == ends[..index].all(each => each is some(edge) and edge.is_closed)
 
@@ -211,7 +210,6 @@ pub fn weighted_mean(terms: [Weighted]) -> Amount fails WeightError {
   }
 
   total_weight = sum_numbers(terms.map(term => term.weight))
-  prove root.values_of(terms.map(term => term.weight)) == weights
   proof fraction.equal_reciprocals(total_weight.value(), sum_of(weights))
   factor = total_weight.reciprocal() else fail :no_weight
   sum = weighted_total(terms)

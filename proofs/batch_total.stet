@@ -45,8 +45,6 @@ proof fn last_term_splits(side: bounds.Side, amounts: [Amount]) {
 
   claim total_end(side, amounts)
     == added_ends(total_end(side, amounts[..last]), fraction_end(amounts[last].bounds.end(side)))
-
-  prove ends_of(side, amounts)[..last] == ends_of(side, amounts[..last])
 }
 
 proof fn total_is_held(side: bounds.Side, xs: [Fraction], amounts: [Amount]) {
@@ -97,8 +95,6 @@ spec fn second_term(
 proof fn inner_value_is_within(side: bounds.Side, x: Fraction, y: Fraction, end: FractionEnd?) {
   require is_within(side, x, end), bounds.outward(side, y, x) <= 0
   claim is_within(side, y, end)
-
-  if end is some(edge) { fraction.chain(y, x, edge.at) }
 }
 
 // A term that's further out leaves a rest of z that's further in.
@@ -112,9 +108,7 @@ proof fn inner_rest_is_within(
   require is_within(side, z.minus(x), end), bounds.outward(side, y, x) >= 0
   claim is_within(side, z.minus(y), end)
 
-  fraction.negation_flips(y, x)
   fraction.sums_keep_order(z, y.negated(), z, x.negated())
-  inner_value_is_within(side, z.minus(x), z.minus(y), end)
 }
 
 // Returns a value that the bounds hold, and that leaves a rest of z within the others' end.
@@ -199,6 +193,8 @@ proof fn total_is_reached(z: Fraction, amounts: [Amount]) {
     others = amounts[..last]
     last_term_splits(:low, amounts)
     last_term_splits(:high, amounts)
+
+    // Any possible total of the others is between their ends.
     total_is_held(:low, members(others), others)
     total_is_held(:high, members(others), others)
     y = last_term(
@@ -212,8 +208,6 @@ proof fn total_is_reached(z: Fraction, amounts: [Amount]) {
 
     ys: List<Fraction> = [y]
     short_sum(ys)
-    prove are_possible(ys, amounts[last..]) and sum_of(ys).equals(y)
-    rest_is_left(z, y)
     totals_join(z.minus(y), y, z, amounts, last)
   }
 }
@@ -221,8 +215,6 @@ proof fn total_is_reached(z: Fraction, amounts: [Amount]) {
 proof fn same_end_holds_alike(side: bounds.Side, x: Fraction, own: Edge?, end: FractionEnd?) {
   require is_same_end(fraction_end(own), end)
   claim bounds.meets(side, x, own) == is_within(side, x, end)
-
-  if own is some(a) and end is some(b) { fraction.compare_alike(x, a.at.value(), b.at) }
 }
 
 proof fn ends_span_totals(range: Bounds, amounts: [Amount]) {
@@ -235,6 +227,7 @@ proof fn ends_span_totals(range: Bounds, amounts: [Amount]) {
     if are_possible(xs, amounts) { range.holds(sum_of(xs)) }
   } by {
     if are_possible(xs, amounts) {
+      // The total is within each end in turn.
       total_is_held(:low, xs, amounts)
       total_is_held(:high, xs, amounts)
       same_end_holds_alike(:low, sum_of(xs), range.low, total_end(:low, amounts))
@@ -245,8 +238,6 @@ proof fn ends_span_totals(range: Bounds, amounts: [Amount]) {
   prove every z: Fraction {
     if range.holds(z) { is_possible_total(z, amounts) }
   } by {
-    same_end_holds_alike(:low, z, range.low, total_end(:low, amounts))
-    same_end_holds_alike(:high, z, range.high, total_end(:high, amounts))
     if range.holds(z) { total_is_reached(z, amounts) }
   }
 }
@@ -277,19 +268,14 @@ proof fn weighted_sum_is_possible(xs: [Fraction], scaled: [Amount], terms: [Weig
   claim is_possible_total(weighted_sum_of(xs, terms), scaled)
   decreases terms.size
 
-  if terms.size == 0 {
-    nothing: List<Fraction> = []
-    prove are_possible(nothing, scaled) and sum_of(nothing).equals(whole(0))
-  } else {
+  if terms.size > 0 {
     last = terms.size - 1
     weighted_sum_is_possible(xs[..last], scaled[..last], terms[..last])
     later_terms_are_ignored(xs[..last], terms, last)
 
     y = xs[last].times(terms[last].weight.value())
-    prove is_scaled(scaled[last], terms[last])
     ys: List<Fraction> = [y]
     short_sum(ys)
-    prove are_possible(ys, scaled[last..]) and sum_of(ys).equals(y)
     totals_join(
       weighted_sum_of(xs[..last], terms[..last]),
       y,
@@ -305,14 +291,9 @@ proof fn scaled_sum_is_possible(ys: [Fraction], scaled: [Amount], terms: [Weight
   claim is_possible_weighted_total(sum_of(ys), terms)
   decreases terms.size
 
-  if terms.size == 0 {
-    nothing: List<Fraction> = []
-    prove are_possible(nothing, amounts_of(terms))
-      and weighted_sum_of(nothing, terms).equals(whole(0))
-  } else {
+  if terms.size > 0 {
     last = terms.size - 1
     scaled_sum_is_possible(ys[..last], scaled[..last], terms[..last])
-    prove is_scaled(scaled[last], terms[last])
     product_is_weighted_total(ys[last], terms[last..])
     weighted_totals_join(sum_of(ys[..last]), ys[last], sum_of(ys), terms, last)
   }
@@ -330,7 +311,6 @@ proof fn product_is_weighted_total(z: Fraction, terms: [Weighted]) {
   } by {
     if terms[0].amount.bounds.holds(x) and x.times(terms[0].weight.value()).equals(z) {
       xs: List<Fraction> = [x]
-      fraction.zero_adds_nothing(x.times(terms[0].weight.value()))
       prove are_possible(xs, amounts_of(terms)) and weighted_sum_of(xs, terms).equals(z)
     }
   }
@@ -409,14 +389,6 @@ proof fn scaled_total_is_weighted(found: Amount, scaled: [Amount], terms: [Weigh
 proof fn possible_total_is_held(z: Fraction, within: Bounds, amounts: [Amount]) {
   require spans_totals(within, amounts), is_possible_total(z, amounts)
   claim within.holds(z)
-
-  prove every xs: List<Fraction> {
-    if are_possible(xs, amounts) and sum_of(xs).equals(z) { within.holds(z) }
-  } by {
-    if are_possible(xs, amounts) and sum_of(xs).equals(z) {
-      bounds.holds_equals(within, sum_of(xs), z)
-    }
-  }
 }
 
 proof fn possible_total_is_weighted(z: Fraction, scaled: [Amount], terms: [Weighted]) {
@@ -428,11 +400,6 @@ proof fn possible_total_is_weighted(z: Fraction, scaled: [Amount], terms: [Weigh
   } by {
     if are_possible(ys, scaled) and sum_of(ys).equals(z) {
       scaled_sum_is_possible(ys, scaled, terms)
-      prove every x: Fraction {
-        if x.equals(sum_of(ys)) { x.equals(z) }
-      } by {
-        fraction.chain(x, sum_of(ys), z)
-      }
     }
   }
 }
