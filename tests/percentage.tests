@@ -52,7 +52,7 @@ test "a percentage can be used in further calculations" {
   expect interval(average.bounds) == "[35, 40]" and average.measured == number("35")
 }
 
-// This is a rule in NOTES.md. The percentage is 0 or 100, so the only quotient is 1.
+// README.md warns of this. The percentage is 0 or 100, so the only quotient is 1.
 test "a percentage's bounds cover values that it couldn't have, which matters in a divisor" {
   ratio = parse("100").divided_by(over(amounts("<9"), "5"))
   expect ratio?.verdict(number("2")) == :undecided

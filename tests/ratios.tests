@@ -39,7 +39,7 @@ test "a ratio has a measured portion only if its divisor is known" {
   expect inverted.counts == Counts(measured: 2, too_low: 1)
 }
 
-// This is a rule in NOTES.md. The true value is under 1, but bounds can't have a gap.
+// README.md warns of this. The true value is under 1, but bounds can't have a gap.
 test "dividing by a ratio that has no bounds decides nothing" {
   inverse = ratio(parse("1"), signed("<1"))
   expect ratio(parse("1"), inverse).verdict(number("1")) == :undecided

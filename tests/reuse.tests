@@ -18,7 +18,7 @@ test "a running average goes on through a hundred readings" {
   expect "{average.counts}" == "2535301200456458802993406410751 measured, 0 too low, 0 too high"
 }
 
-// This is a rule in NOTES.md. The true share is between 0.997 and 1.
+// README.md warns of this. The true share is between 0.997 and 1.
 test "a part and the total that includes it are taken as separate readings" {
   high = parse(">2,000")
   share = high.divided_by(high.plus(parse("5"))) else panic("the divisor isn't 0")
