@@ -11,6 +11,10 @@ test "each way of writing a limit is read" {
   expect Reading.parse(each(">= 2,000", "≥2000", "at least 2,000")) == :at_least(top)
 }
 
+test "a comma before three digits separates thousands" {
+  expect Reading.parse("1,250") == :measured(Number.of(1_250))
+}
+
 test "a word takes its limit from the instrument" {
   instrument = Instrument { detection_limit: Number.of(1), upper_limit: Number.of(300) }
   low = each("ND", "n.d.", "Not detected", "BDL", "<DL", "<LOD")

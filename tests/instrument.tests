@@ -91,3 +91,22 @@ test "estimates and diluted results can still be read" {
   expect outcome("9,000", diluted) == "measured as 9,000"
   expect outcome("ND", diluted) == "at least 0 and less than 5"
 }
+
+test "in two steps, the second refuses a negative reading" {
+  expect Reading.parse("-3") == :measured(number("-3"))
+  expect Amount.of(Reading.parse("-3"), :non_negative) fails :negative
+
+  limited = Instrument { detection_limit: number("0.5") }
+  expect Reading.parse("<0", limited) == :less_than(number("0"))
+  expect Amount.of(Reading.parse("<0", limited), :non_negative) fails :negative
+}
+
+test "the first step refuses a negative number that's also beyond a limit, as negative" {
+  expect Reading.parse("-3", Instrument { detection_limit: number("0.5") }) fails :negative
+}
+
+test "a non-detect has to fit the scale" {
+  thermometer = Instrument { scale: :signed, detection_limit: number("-40") }
+  expect "{parse("ND", thermometer)}" == "less than -40"
+  expect parse("ND", Instrument { detection_limit: number("0") }) fails :negative
+}

@@ -58,6 +58,12 @@ test "an inexact percentile has no stand-in if any entry has none" {
   expect maximum([signed("<-20")] + amounts("5"))?.stand_in(:half_limit)?.value == number("5")
 }
 
+test "p runs to 100, so 0.9 isn't the 90th percentile" {
+  hundreds = "100 200 300 400 500 600 700 800 900 1,000"
+  expect percentile_of(hundreds, "0.9", :interpolated).bounds.exact() == number("108.1")
+  expect percentile_of(hundreds, "90", :interpolated).bounds.exact() == number("910")
+}
+
 test "p has to be from 0 to 100, even for an empty list" {
   p = number(each("-1", "100.5", "-1e-30"))
   expect percentile(amounts(each(lead, "")), p, each(PercentileMethod.all)) fails :out_of_range

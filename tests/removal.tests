@@ -122,6 +122,21 @@ test "a removal can be used in further calculations" {
   expect found.stand_in(:half_limit)?.value == number("97.25")
 }
 
+test "removals have a geometric mean" {
+  found = readings.geometric_mean([between("200", "<2"), between("200", "10")])
+    else panic("there are inputs")
+  expect "{found}" == "more than 96.9793 and less than 97.468"
+  expect found.verdict(number("97")) == :undecided
+  expect found.stand_in(:half_limit)?.value.describe() == "about 97.224"
+}
+
+test "reading a printed removal back can change a verdict" {
+  found = between("200", ">60")
+  expect "{found}" == "less than 70"
+  expect average([found] + amounts("99 99 99")).verdict(number("70")) == :undecided
+  expect average([parse("{found}")] + amounts("99 99 99")).verdict(number("70")) == :over
+}
+
 // This is the check that README.md shows.
 fn is_certainly_at_least_85(influent: Str, effluent: Str) -> Bool {
   not between(influent, effluent).verdict(Number.of(85)).may_be_under

@@ -48,6 +48,46 @@ test "a weighted mean counts an input whose weight is 0" {
 expect weighted_mean([weighted("1", "2"), weighted("1", "-1")]) fails :negative_weight(1)
 expect weighted_mean([weighted("1", "0")]) fails :no_weight
 
+fn refusal(terms: [Weighted]) -> Text {
+  _ = weighted_mean(terms) catch error { return "{error}" }
+  "accepted"
+}
+
+test "a weighted mean says why it's refused" {
+  expect refusal([weighted("1", "2"), weighted("1", "-1")]) == "the weight at index 1 is negative"
+  expect refusal([weighted("1", "0")]) == "an average needs at least one weight above 0"
+}
+
+test "the last of thousands of readings decides whether their total's end is open" {
+  many = List.filled(4_000, parse("≤0.5"))
+  sum = total(many + [parse("<0.5")])
+  expect "{sum}" == "at least 0 and less than 2,000.5" and sum.verdict(number("2,000.5")) == :under
+  expect sum.counts == Counts(too_low: 4_001)
+  expect sum.stand_in(:half_limit)?.value == number("1,000.25")
+  expect total(many + [parse("≤0.5")]).verdict(number("2,000.5")) == :at_or_under
+}
+
+test "the last of thousands of weights decides whether their total has a bound" {
+  third = Number.fraction(1, 3) else panic("3 isn't 0")
+  many = List.filled(2_500, Weighted { amount: parse("2"), weight: third })
+
+  ignored = weighted_total(many + [weighted(">9", "0")])
+  expect ignored.bounds.exact() == Number.fraction(5_000, 3)
+  expect ignored.measured == Number.fraction(5_000, 3)
+  expect ignored.counts == Counts(measured: 2_500, too_high: 1)
+
+  subtracted = weighted_total(many + [weighted(">9", "-1")])
+  expect "{subtracted}" == "less than 1,657.67" and subtracted.verdict(number("1,660")) == :under
+  expect subtracted.measured == Number.fraction(5_000, 3)
+}
+
+test "the last of thousands of amounts decides whether their total has a stand-in" {
+  more_than_ten = parse("5").divided_by(parse("<0.5")) else panic("the divisor isn't 0")
+  sum = total(List.filled(2_500, parse("1")) + [more_than_ten])
+  expect "{sum}" == "more than 2,510" and sum.measured == number("2,500")
+  expect sum.stand_in(:zero) is none and sum.stand_in(:half_limit)?.value == number("2,520")
+}
+
 type Base = Int where 1 <= it <= 12
 type Exponent = Int where 0 <= it <= 200
 
