@@ -69,18 +69,8 @@ fn root_edge(ends: [Edge?]) -> RootEdge? {
     return RootEdge { at: Root.zero(ends.size), is_closed: true }
   }
 
-  var factors = List<Number>(), is_closed = true
-  for index, end in ends {
-    invariant ends[..index].all(each => each is not none)
-    invariant root.values_of(factors) == end_values(ends[..index])
-    invariant is_closed == ends[..index].all(each => each is some(edge) and edge.is_closed)
-
-    edge = try end
-    factors.push(edge.at)
-    is_closed = is_closed and edge.is_closed
-  }
-
-  RootEdge { at: Root.of_product(factors), is_closed }
+  factors = try gather(ends)
+  RootEdge { at: Root.of_product(factors.numbers), is_closed: factors.are_closed }
 }
 
 fn is_closed_at_zero(end: Edge?) -> Bool {
@@ -191,14 +181,7 @@ spec fn product_reaches(side: bounds.Side, z: Fraction, amounts: [Amount]) -> Bo
   }
 }
 
-spec data FractionEnd { at: Fraction, is_closed: Bool }
-
 spec fn before_root(end: RootEdge?) -> FractionEnd? {
   edge = try end
   FractionEnd { at: edge.at.product(), is_closed: edge.is_closed }
-}
-
-spec fn is_within(side: bounds.Side, x: Fraction, end: FractionEnd?) -> Bool {
-  edge = end else return true
-  bounds.outward(side, x, edge.at) < Int(edge.is_closed)
 }

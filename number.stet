@@ -26,6 +26,8 @@ pub spec fn Number.value(self) -> Fraction {
   Fraction { top: @numerator.value(), bottom: @denominator.value() }
 }
 
+pub spec fn values_of(numbers: [Number]) -> [Fraction] { numbers.map(each => each.value()) }
+
 pub fn Number.of(n: Int) -> Number {
   claim result.value() == whole(n)
 
@@ -35,6 +37,18 @@ pub fn Number.of(n: Int) -> Number {
 // Returns none if the denominator is 0.
 pub fn Number.fraction(numerator: Int, denominator: Int) -> Number? {
   Number.of(numerator).divided_by(Number.of(denominator))
+}
+
+// Puts a fraction in lowest terms.
+internal fn reduced(numerator: Integer, denominator: Integer) -> Number {
+  proved require denominator.value() > 0
+  claim result.value().equals(Fraction { top: numerator.value(), bottom: denominator.value() })
+
+  factor = greatest_divisor(numerator, denominator)
+  top = without_factor(numerator, factor)
+  bottom = without_factor(denominator, factor)
+  proof cofactors_are_coprime(numerator.value(), denominator.value(), top.value(), bottom.value())
+  Number { numerator: top, denominator: bottom }
 }
 
 // Returns -1, 0 or 1, as this number is negative, zero or positive.

@@ -59,17 +59,6 @@ internal fn power_of_ten(exponent: Size) -> Integer {
   Integer.from_int(10).pow(exponent)
 }
 
-internal fn reduced(numerator: Integer, denominator: Integer) -> Number {
-  proved require denominator.value() > 0
-  claim result.value().equals(Fraction { top: numerator.value(), bottom: denominator.value() })
-
-  factor = greatest_divisor(numerator, denominator)
-  top = without_factor(numerator, factor)
-  bottom = without_factor(denominator, factor)
-  proof cofactors_are_coprime(numerator.value(), denominator.value(), top.value(), bottom.value())
-  Number { numerator: top, denominator: bottom }
-}
-
 // A count of significant digits.
 pub type Digits = u16 where it >= 1
 

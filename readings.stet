@@ -4,6 +4,7 @@
 pub module
 
 part blend
+part ends
 part geometric_mean
 part median
 part percentage
@@ -22,7 +23,7 @@ import ./amount
 import ./bounds
 import ./fraction { order, whole }
 import ./gcd { greatest_divisor }
-import ./number { without_factor }
+import ./number { values_of, without_factor }
 import ./ranks { Ranks }
 import ./reading
 import ./root
@@ -83,4 +84,17 @@ fn substituted_each(amounts: [Amount], convention: Convention) -> List<Number>? 
   for each in amounts { values.push(try each.substituted(convention)) }
 
   values
+}
+
+// Claims about any calculation on a list use these definitions, which are never compiled.
+
+// Whether xs could be the true values of the amounts.
+pub spec fn are_possible(xs: [Fraction], amounts: [Amount]) -> Bool {
+  xs.size == amounts.size and every i in 0..xs.size { amounts[i].bounds.holds(xs[i]) }
+}
+
+pub spec fn counts_all(counts: Counts, amounts: [Amount]) -> Bool {
+  counts.measured.value() == amounts.sum(amount => amount.counts.measured.value())
+    and counts.too_low.value() == amounts.sum(amount => amount.counts.too_low.value())
+    and counts.too_high.value() == amounts.sum(amount => amount.counts.too_high.value())
 }

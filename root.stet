@@ -6,7 +6,7 @@ part proofs/root
 import big { Integer, power }
 import ./bounds { Bounds, Edge }
 import ./fraction { Fraction, order, product_of, root_order }
-import ./number { Digits, Number, default_digits }
+import ./number { Digits, Number, default_digits, values_of }
 import ./whole_root { powers_keep_order, powers_multiply, whole_root }
 
 // The product is top / bottom. It isn't reduced, since that takes far longer than multiplying, so
@@ -145,8 +145,6 @@ fn Root.neighbors(self, digits: Digits) -> (Number, Number) {
 pub spec fn Root.product(self) -> Fraction {
   Fraction { top: @top.value(), bottom: @bottom.value() }
 }
-
-pub spec fn values_of(numbers: [Number]) -> [Fraction] { numbers.map(each => each.value()) }
 
 // Whether the product's nth root is within the bounds.
 pub spec fn holds_root(within: Bounds, product: Fraction, n: Int) -> Bool {

@@ -10,7 +10,7 @@ const many_terms = 64
 // only reduced at the end. That of a total of ratios grows with every term, so it's the sum of its
 // two halves, and only the last few additions are of huge fractions.
 fn sum_numbers(terms: [Number]) -> Number {
-  claim result.value().equals(sum_of(root.values_of(terms)))
+  claim result.value().equals(sum_of(values_of(terms)))
   decreases terms.size
 
   if terms.is_empty() { return Number.of(0) }
@@ -21,7 +21,7 @@ fn sum_numbers(terms: [Number]) -> Number {
     max_bits = terms.sum(term => term.denominator.magnitude.bit_length()) / terms.size.isqrt()
     if unreduced_sum(terms, max_bits) is some(found) {
       lowest = number.reduced(found.top, found.bottom)
-      proof fraction.chain(lowest.value(), found.value(), sum_of(root.values_of(terms)))
+      proof fraction.chain(lowest.value(), found.value(), sum_of(values_of(terms)))
       return lowest
     }
   }
@@ -37,10 +37,10 @@ fn sum_numbers(terms: [Number]) -> Number {
 // Adds the terms over their least common denominator. Returns none if that has more than max_bits.
 fn unreduced_sum(terms: [Number], max_bits: Int) -> Unreduced? {
   require not terms.is_empty()
-  claim if result is some(found) { found.value().equals(sum_of(root.values_of(terms))) }
+  claim if result is some(found) { found.value().equals(sum_of(values_of(terms))) }
   decreases terms.size
 
-  proof short_sum(root.values_of(terms))
+  proof short_sum(values_of(terms))
   if terms.size == 1 {
     return Unreduced { top: terms[0].numerator, bottom: terms[0].denominator }
   }

@@ -67,28 +67,19 @@ fn batch_total(amounts: [Amount]) -> Amount {
   proof ends_span_totals(range, amounts)
 
   portions = amounts.map(each => each.measured)
-  prove root.values_of(portions) == measured_portions(amounts)
+  prove values_of(portions) == measured_portions(amounts)
   measured = sum_numbers(portions)
   Amount.from_parts(range, measured, total_counts(amounts), convention => {
     sum_numbers(try substituted_each(amounts, convention))
   })
 }
 
-// Adds up one side's ends. A total only reaches its end if every term reaches its own.
+// Adds up one side's ends.
 fn total_edge(ends: [Edge?]) -> Edge? {
   claim is_same_end(fraction_end(result), end_of_total(ends)) by { total_end_at_once(ends) }
 
-  var terms = List<Number>(), is_closed = true
-  for index, end in ends {
-    invariant root.values_of(terms) == end_values(ends[..index])
-    invariant is_closed == ends[..index].all(each => each is some(edge) and edge.is_closed)
-
-    edge = try end
-    terms.push(edge.at)
-    is_closed = is_closed and edge.is_closed
-  }
-
-  Edge { at: sum_numbers(terms), is_closed }
+  terms = try gather(ends)
+  Edge { at: sum_numbers(terms.numbers), is_closed: terms.are_closed }
 }
 
 // Returns none if there are no amounts.
@@ -227,11 +218,6 @@ pub fn weighted_mean(terms: [Weighted]) -> Amount fails WeightError {
 
 // The claims above are written in terms of these definitions, which are never compiled.
 
-// Whether xs could be the true values of the amounts.
-pub spec fn are_possible(xs: [Fraction], amounts: [Amount]) -> Bool {
-  xs.size == amounts.size and every i in 0..xs.size { amounts[i].bounds.holds(xs[i]) }
-}
-
 pub spec fn is_possible_total(z: Fraction, amounts: [Amount]) -> Bool {
   any xs: List<Fraction> { are_possible(xs, amounts) and sum_of(xs).equals(z) }
 }
@@ -268,10 +254,4 @@ pub spec fn amounts_of(terms: [Weighted]) -> [Amount] { terms.map(term => term.a
 
 pub spec fn measured_portions(amounts: [Amount]) -> [Fraction] {
   amounts.map(amount => amount.measured.value())
-}
-
-pub spec fn counts_all(counts: Counts, amounts: [Amount]) -> Bool {
-  counts.measured.value() == amounts.sum(amount => amount.counts.measured.value())
-    and counts.too_low.value() == amounts.sum(amount => amount.counts.too_low.value())
-    and counts.too_high.value() == amounts.sum(amount => amount.counts.too_high.value())
 }

@@ -3,11 +3,6 @@
 
 part of readings
 
-spec fn fraction_end(end: Edge?) -> FractionEnd? {
-  edge = try end
-  FractionEnd { at: edge.at.value(), is_closed: edge.is_closed }
-}
-
 spec fn is_zero_end(end: FractionEnd?) -> Bool {
   end is some(edge) and edge.is_closed and edge.at.top == 0
 }
@@ -25,10 +20,6 @@ spec fn multiplied_ends(first: FractionEnd?, second: FractionEnd?) -> FractionEn
 spec fn end_of_product(ends: [Edge?]) -> FractionEnd? {
   if ends.size == 0 { return FractionEnd { at: whole(1), is_closed: true } }
   multiplied_ends(end_of_product(ends[..ends.size - 1]), fraction_end(ends[ends.size - 1]))
-}
-
-spec fn end_values(ends: [Edge?]) -> [Fraction] {
-  ends.map(end => if end is some(edge) { edge.at.value() } else { whole(0) })
 }
 
 // This is how root_edge works it out.
@@ -52,14 +43,6 @@ proof fn product_end_at_once(ends: [Edge?]) {
   if ends.size > 0 {
     rest = ends[..ends.size - 1]
     product_end_at_once(rest)
-  }
-}
-
-spec fn ends_of(side: bounds.Side, amounts: [Amount]) -> [Edge?] {
-  if side is :low {
-    amounts.map(each => each.bounds.low)
-  } else {
-    amounts.map(each => each.bounds.high)
   }
 }
 

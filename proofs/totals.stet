@@ -41,14 +41,14 @@ proof fn numbers_add(
   middle: Int,
 ) {
   require 0 <= middle <= terms.size <= Size.max_items(), sum.equals(first.plus(second))
-  require first.equals(sum_of(root.values_of(terms[..middle])))
-  require second.equals(sum_of(root.values_of(terms[middle..])))
-  claim sum.equals(sum_of(root.values_of(terms)))
+  require first.equals(sum_of(values_of(terms[..middle])))
+  require second.equals(sum_of(values_of(terms[middle..])))
+  claim sum.equals(sum_of(values_of(terms)))
 
-  prove root.values_of(terms[..middle]) == root.values_of(terms)[..middle]
-  prove root.values_of(terms[middle..]) == root.values_of(terms)[middle..]
+  prove values_of(terms[..middle]) == values_of(terms)[..middle]
+  prove values_of(terms[middle..]) == values_of(terms)[middle..]
 
-  sums_add(first, second, sum, root.values_of(terms), middle)
+  sums_add(first, second, sum, values_of(terms), middle)
 }
 
 proof fn portions_split(amounts: [Amount], middle: Int) {
