@@ -3,20 +3,24 @@
 
 pub module
 
+part amount_totals
 part blend
 part ends
 part geometric_mean
 part median
+part number_sums
 part percentage
 part percentile
 part removal
 part report
-part sum
-part totals
+part proofs/amount_totals
 part proofs/batch_total
 part proofs/blend
 part proofs/geometric_mean
-part proofs/percentage, proofs/removal, proofs/totals
+part proofs/number_sums
+part proofs/percentage
+part proofs/removal
+part proofs/weighted_total
 
 import big { Integer }
 import ./amount
