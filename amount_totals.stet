@@ -1,7 +1,17 @@
 // Totals and averages of many amounts.
 //
-// A long list's sum is of its two halves. The denominator of a total of ratios grows with every
-// term, so adding them one at a time would do arithmetic on a huge fraction for each.
+// A total is worked out in three layers. Which path a list takes changes only how long that takes.
+// 1. total_by_halves halves a list of amounts, weighted or not, down to batches of batch_size.
+// 2. batch_total takes a batch apart into lists of numbers: its low ends, its high ends, its
+//    measured portions and each convention's stand-ins. A weighted batch is scaled by its weights
+//    first.
+// 3. sum_numbers, in number_sums.stet, adds up each of those lists. One with at least many_terms
+//    goes to unreduced_sum, which adds it over one denominator, so that the sum is reduced only
+//    once. If the list is shorter, or that denominator outgrows max_bits, each half is summed by
+//    itself.
+//
+// Every layer that splits a list splits it in half. The denominator of a total of ratios grows with
+// each term, and this way only the last few additions are of huge fractions.
 
 part of readings
 
@@ -18,68 +28,10 @@ pub WeightError is Shown {
   }
 }
 
-// A list of up to this many is added up at once, which takes a copy of its numbers.
-const batch_size = 2_000
-
 pub fn total(amounts: [Amount]) -> Amount {
-  claim every xs: List<Fraction> {
-    if are_possible(xs, amounts) { result.bounds.holds(sum_of(xs)) }
-  }
+  claim is_total(result, amounts)
 
-  claim every z: Fraction {
-    if result.bounds.holds(z) { is_possible_total(z, amounts) }
-  }
-
-  claim result.measured.value().equals(sum_of(measured_portions(amounts)))
-  claim counts_all(result.counts, amounts)
-
-  decreases amounts.size
-
-  if amounts.size <= batch_size { return batch_total(amounts) }
-
-  middle = amounts.size / 2
-  first = total(amounts[..middle])
-  second = total(amounts[middle..])
-  sum = first.plus(second)
-  proof {
-    totals_are_held(first.bounds, second.bounds, sum.bounds, amounts, middle)
-    totals_are_reached(first.bounds, second.bounds, sum.bounds, amounts, middle)
-    portions_add(
-      first.measured.value(),
-      second.measured.value(),
-      sum.measured.value(),
-      amounts,
-      middle,
-    )
-  }
-
-  sum
-}
-
-fn batch_total(amounts: [Amount]) -> Amount {
-  claim spans_totals(result.bounds, amounts)
-  claim result.measured.value().equals(sum_of(measured_portions(amounts)))
-  claim counts_all(result.counts, amounts)
-
-  low = total_edge(amounts.map(each => each.bounds.low))
-  high = total_edge(amounts.map(each => each.bounds.high))
-  range = Bounds.between(low, high) else panic("each amount's ends leave room")
-  proof ends_span_totals(range, amounts)
-
-  portions = amounts.map(each => each.measured)
-  prove values_of(portions) == measured_portions(amounts)
-  measured = sum_numbers(portions)
-  Amount.from_parts(range, measured, total_counts(amounts), convention => {
-    sum_numbers(try substituted_each(amounts, convention))
-  })
-}
-
-// Adds up one side's ends.
-fn total_edge(ends: [Edge?]) -> Edge? {
-  claim is_same_end(fraction_end(result), end_of_total(ends)) by { total_end_at_once(ends) }
-
-  terms = try gather(ends)
-  Edge { at: sum_numbers(terms.numbers), is_closed: terms.are_closed }
+  total_by_halves(amounts)
 }
 
 // Returns none if there are no amounts.
@@ -124,46 +76,10 @@ pub fn mean(amounts: [Amount]) -> Amount? {
 
 // A weight may be negative, as when a blank is subtracted.
 pub fn weighted_total(terms: [Weighted]) -> Amount {
-  spec amounts = amounts_of(terms)
+  claim is_weighted_total(result, terms)
 
-  claim every xs: List<Fraction> {
-    if are_possible(xs, amounts) { result.bounds.holds(weighted_sum_of(xs, terms)) }
-  }
-
-  claim every z: Fraction {
-    if result.bounds.holds(z) { is_possible_weighted_total(z, terms) }
-  }
-
-  claim result.measured.value().equals(weighted_sum_of(measured_portions(amounts), terms))
-  claim counts_all(result.counts, amounts)
-
-  decreases terms.size
-
-  if terms.size <= batch_size {
-    scaled = terms.map(term => term.amount.times(term.weight))
-    found = batch_total(scaled)
-    proof scaled_total_is_weighted(found, scaled, terms)
-    return found
-  }
-
-  middle = terms.size / 2
-  first = weighted_total(terms[..middle])
-  second = weighted_total(terms[middle..])
-  sum = first.plus(second)
-  proof {
-    amounts_split(terms, middle)
-    weighted_totals_are_held(first.bounds, second.bounds, sum.bounds, terms, middle)
-    weighted_totals_are_reached(first.bounds, second.bounds, sum.bounds, terms, middle)
-    weighted_portions_add(
-      first.measured.value(),
-      second.measured.value(),
-      sum.measured.value(),
-      terms,
-      middle,
-    )
-    counts_add(first.counts, second.counts, sum.counts, amounts, middle)
-  }
-
+  sum = total_by_halves(terms)
+  proof total_of_terms_is_weighted(sum, terms)
   sum
 }
 
@@ -216,10 +132,90 @@ pub fn weighted_mean(terms: [Weighted]) -> Amount fails WeightError {
   average
 }
 
+// What a total is made of: an amount, or one that has to be scaled by its weight first. Scaling a
+// batch at a time saves a copy of the whole list.
+trait Term {
+  spec comes_to(self, summand: Amount) -> Bool
+
+  total_of_batch(terms: [Self]) -> Amount
+    claim is_total_of_terms(result, terms)
+}
+
+amount.Amount is Term {
+  spec fn comes_to(self, summand: Amount) -> Bool { identical(self, summand) }
+
+  fn total_of_batch(terms: [Amount]) -> Amount { batch_total(terms) }
+}
+
+Weighted is Term {
+  spec fn comes_to(self, summand: Amount) -> Bool { is_scaled(summand, self) }
+
+  fn total_of_batch(terms: [Weighted]) -> Amount {
+    batch_total(terms.map(term => term.amount.times(term.weight)))
+  }
+}
+
+// A batch is read once for each of its lists, and its numbers are copied. So taking a long list as
+// one batch is slower, and needs more memory.
+const batch_size = 2_000
+
+fn total_by_halves<T: Term>(terms: [T]) -> Amount {
+  claim is_total_of_terms(result, terms)
+  decreases terms.size
+
+  if terms.size <= batch_size { return T.total_of_batch(terms) }
+
+  middle = terms.size / 2
+  first = total_by_halves(terms[..middle])
+  second = total_by_halves(terms[middle..])
+  sum = first.plus(second)
+  proof term_totals_add(first, second, sum, terms, middle)
+  sum
+}
+
+fn batch_total(amounts: [Amount]) -> Amount {
+  claim is_total(result, amounts)
+
+  low = total_edge(amounts.map(each => each.bounds.low))
+  high = total_edge(amounts.map(each => each.bounds.high))
+  range = Bounds.between(low, high) else panic("each amount's ends leave room")
+  proof ends_span_totals(range, amounts)
+
+  portions = amounts.map(each => each.measured)
+  prove values_of(portions) == measured_portions(amounts)
+  measured = sum_numbers(portions)
+  Amount.from_parts(range, measured, total_counts(amounts), convention => {
+    sum_numbers(try substituted_each(amounts, convention))
+  })
+}
+
+// Adds up one side's ends.
+fn total_edge(ends: [Edge?]) -> Edge? {
+  claim is_same_end(fraction_end(result), end_of_total(ends)) by { total_end_at_once(ends) }
+
+  terms = try gather(ends)
+  Edge { at: sum_numbers(terms.numbers), is_closed: terms.are_closed }
+}
+
 // The claims above are written in terms of these definitions, which are never compiled.
 
 pub spec fn is_possible_total(z: Fraction, amounts: [Amount]) -> Bool {
   any xs: List<Fraction> { are_possible(xs, amounts) and sum_of(xs).equals(z) }
+}
+
+pub spec fn is_total(found: Amount, amounts: [Amount]) -> Bool {
+  spans_totals(found.bounds, amounts)
+    and found.measured.value().equals(sum_of(measured_portions(amounts)))
+    and counts_all(found.counts, amounts)
+}
+
+// Whether each term comes to the summand in its place.
+spec fn come_to<T: Term>(terms: [T], summands: [Amount]) -> Bool {
+  summands.size == terms.size and every i in 0..terms.size { terms[i].comes_to(summands[i]) }
+}
+
+spec fn is_total_of_terms<T: Term>(found: Amount, terms: [T]) -> Bool {
+  any summands: List<Amount> { come_to(terms, summands) and is_total(found, summands) }
 }
 
 // Whether the bounds hold every possible total, and nothing else.
@@ -230,6 +226,18 @@ spec fn spans_totals(within: Bounds, amounts: [Amount]) -> Bool {
     and (every z: Fraction {
       if within.holds(z) { is_possible_total(z, amounts) }
     })
+}
+
+pub spec fn is_weighted_total(found: Amount, terms: [Weighted]) -> Bool {
+  amounts = amounts_of(terms)
+  (every xs: List<Fraction> {
+    if are_possible(xs, amounts) { found.bounds.holds(weighted_sum_of(xs, terms)) }
+  })
+    and (every z: Fraction {
+      if found.bounds.holds(z) { is_possible_weighted_total(z, terms) }
+    })
+    and found.measured.value().equals(weighted_sum_of(measured_portions(amounts), terms))
+    and counts_all(found.counts, amounts)
 }
 
 pub spec fn is_possible_weighted_total(z: Fraction, terms: [Weighted]) -> Bool {

@@ -1,5 +1,6 @@
 // Adds up many exact numbers. Most of the time goes on keeping long fractions in lowest terms, and
-// the time to reduce one grows as the square of its length.
+// the time to reduce one grows as the square of its length. The top of amount_totals.stet says how
+// this fits into a total.
 
 part of readings
 
@@ -7,8 +8,7 @@ part of readings
 const many_terms = 64
 
 // The denominators of running averages are long, but share most of their factors, so their sum is
-// only reduced at the end. That of a total of ratios grows with every term, so it's the sum of its
-// two halves, and only the last few additions are of huge fractions.
+// only reduced at the end. Those of ratios share few, so they soon outgrow max_bits.
 fn sum_numbers(terms: [Number]) -> Number {
   claim result.value().equals(sum_of(values_of(terms)))
   decreases terms.size

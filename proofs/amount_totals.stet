@@ -1,5 +1,4 @@
-// Why the totals of two halves add up to the total of the whole, and why every value within a
-// total's bounds is the total of some possible true values.
+// Why the totals of a list's two halves add up to the total of the whole.
 
 part of readings
 
@@ -23,12 +22,6 @@ proof fn portions_add(
 
   portions_split(amounts, middle)
   sums_add(first, second, sum, measured_portions(amounts), middle)
-}
-
-proof fn counts_add(first: Counts, second: Counts, sum: Counts, amounts: [Amount], middle: Int) {
-  require 0 <= middle <= amounts.size <= Size.max_items(), sum.is_sum(first, second)
-  require counts_all(first, amounts[..middle]), counts_all(second, amounts[middle..])
-  claim counts_all(sum, amounts)
 }
 
 proof fn totals_are_held(
@@ -129,6 +122,79 @@ proof fn totals_join(x: Fraction, y: Fraction, z: Fraction, amounts: [Amount], m
   }
 }
 
+// What Amount.plus claims of its result.
+spec fn is_sum(sum: Amount, first: Amount, second: Amount) -> Bool {
+  (every x: Fraction {
+    every y: Fraction {
+      if first.bounds.holds(x) and second.bounds.holds(y) { sum.bounds.holds(x.plus(y)) }
+    }
+  })
+    and (every z: Fraction {
+      if sum.bounds.holds(z) { bounds.is_possible_sum(z, first.bounds, second.bounds) }
+    })
+    and sum.measured.value().equals(first.measured.value().plus(second.measured.value()))
+    and sum.counts.is_sum(first.counts, second.counts)
+}
+
+proof fn totals_add(first: Amount, second: Amount, sum: Amount, amounts: [Amount], middle: Int) {
+  require 0 <= middle <= amounts.size <= Size.max_items(), is_sum(sum, first, second)
+  require is_total(first, amounts[..middle]), is_total(second, amounts[middle..])
+  claim is_total(sum, amounts)
+
+  totals_are_held(first.bounds, second.bounds, sum.bounds, amounts, middle)
+  totals_are_reached(first.bounds, second.bounds, sum.bounds, amounts, middle)
+  portions_add(
+    first.measured.value(),
+    second.measured.value(),
+    sum.measured.value(),
+    amounts,
+    middle,
+  )
+}
+
+proof fn term_totals_add<T: Term>(
+  first: Amount,
+  second: Amount,
+  sum: Amount,
+  terms: [T],
+  middle: Int,
+) {
+  require 0 <= middle <= terms.size <= Size.max_items(), is_sum(sum, first, second)
+  require is_total_of_terms(first, terms[..middle]), is_total_of_terms(second, terms[middle..])
+  claim is_total_of_terms(sum, terms)
+
+  prove every front: List<Amount> {
+    every back: List<Amount> {
+      if come_to(terms[..middle], front)
+          and is_total(first, front)
+          and come_to(terms[middle..], back)
+          and is_total(second, back) {
+        is_total_of_terms(sum, terms)
+      }
+    }
+  } by {
+    if come_to(terms[..middle], front)
+        and is_total(first, front)
+        and come_to(terms[middle..], back)
+        and is_total(second, back) {
+      both = front + back
+      prove both[..middle] == front and both[middle..] == back
+      totals_add(first, second, sum, both, middle)
+      prove come_to(terms, both) and is_total(sum, both)
+    }
+  }
+}
+
+// A mean is a total times a share, and it makes no difference how either of those is written.
+proof fn same_products(z: Fraction, factor: Fraction, share: Fraction) {
+  require factor.equals(share)
+  claim every x: Fraction {
+    every same: Fraction {
+      if same.equals(x) and x.times(factor).equals(z) { same.times(share).equals(z) }
+    }
+  }
+}
+
 proof fn total_scales(sum: Bounds, scaled: Bounds, amounts: [Amount], share: Fraction) {
   require every x: Fraction {
     if sum.holds(x) { is_possible_total(x, amounts) }
@@ -146,213 +212,5 @@ proof fn total_scales(sum: Bounds, scaled: Bounds, amounts: [Amount], share: Fra
     }
   } by {
     same_products(z, share, share)
-  }
-}
-
-proof fn same_products(z: Fraction, factor: Fraction, share: Fraction) {
-  require factor.equals(share)
-  claim every x: Fraction {
-    every same: Fraction {
-      if same.equals(x) and x.times(factor).equals(z) { same.times(share).equals(z) }
-    }
-  }
-}
-
-proof fn amounts_split(terms: [Weighted], middle: Int) {
-  require 0 <= middle <= terms.size <= Size.max_items()
-  claim amounts_of(terms[..middle]) == amounts_of(terms)[..middle]
-  claim amounts_of(terms[middle..]) == amounts_of(terms)[middle..]
-}
-
-proof fn later_terms_are_ignored(xs: [Fraction], terms: [Weighted], middle: Int) {
-  require xs.size <= middle <= terms.size
-  claim weighted_sum_of(xs, terms) == weighted_sum_of(xs, terms[..middle])
-  decreases xs.size
-
-  if not xs.is_empty() { later_terms_are_ignored(xs[..xs.size - 1], terms, middle) }
-}
-
-proof fn weighted_sum_splits(xs: [Fraction], terms: [Weighted], middle: Int) {
-  require 0 <= middle <= xs.size <= terms.size
-
-  spec first = weighted_sum_of(xs[..middle], terms[..middle])
-
-  claim weighted_sum_of(xs, terms) == first.plus(weighted_sum_of(xs[middle..], terms[middle..]))
-
-  decreases xs.size
-
-  if middle == xs.size {
-    later_terms_are_ignored(xs, terms, middle)
-    fraction.zero_adds_nothing(first)
-  } else {
-    rest = xs[..xs.size - 1]
-    weighted_sum_splits(rest, terms, middle)
-    last = xs[xs.size - 1].times(terms[xs.size - 1].weight.value())
-    fraction.sums_regroup(first, weighted_sum_of(rest[middle..], terms[middle..]), last)
-  }
-}
-
-proof fn weighted_portions_add(
-  first: Fraction,
-  second: Fraction,
-  sum: Fraction,
-  terms: [Weighted],
-  middle: Int,
-) {
-  require 0 <= middle <= terms.size <= Size.max_items(), sum.equals(first.plus(second))
-
-  spec front = weighted_sum_of(measured_portions(amounts_of(terms[..middle])), terms[..middle])
-  spec back = weighted_sum_of(measured_portions(amounts_of(terms[middle..])), terms[middle..])
-
-  require first.equals(front), second.equals(back)
-
-  claim sum.equals(weighted_sum_of(measured_portions(amounts_of(terms)), terms))
-
-  amounts_split(terms, middle)
-  portions_split(amounts_of(terms), middle)
-  weighted_sum_splits(measured_portions(amounts_of(terms)), terms, middle)
-  fraction.equal_sums(sum, first, second, front, back)
-}
-
-proof fn weighted_totals_are_held(
-  first: Bounds,
-  second: Bounds,
-  sum: Bounds,
-  terms: [Weighted],
-  middle: Int,
-) {
-  require 0 <= middle <= terms.size <= Size.max_items()
-  require every xs: List<Fraction> {
-    if are_possible(xs, amounts_of(terms[..middle])) {
-      first.holds(weighted_sum_of(xs, terms[..middle]))
-    }
-  }
-
-  require every ys: List<Fraction> {
-    if are_possible(ys, amounts_of(terms[middle..])) {
-      second.holds(weighted_sum_of(ys, terms[middle..]))
-    }
-  }
-
-  require every x: Fraction {
-    every y: Fraction {
-      if first.holds(x) and second.holds(y) { sum.holds(x.plus(y)) }
-    }
-  }
-
-  claim every xs: List<Fraction> {
-    if are_possible(xs, amounts_of(terms)) { sum.holds(weighted_sum_of(xs, terms)) }
-  } by {
-    if are_possible(xs, amounts_of(terms)) {
-      // Each half of the true values is possible for its own half of the terms.
-      prove are_possible(xs[..middle], amounts_of(terms[..middle]))
-      prove are_possible(xs[middle..], amounts_of(terms[middle..]))
-      weighted_sum_splits(xs, terms, middle)
-    }
-  }
-}
-
-proof fn weighted_totals_are_reached(
-  first: Bounds,
-  second: Bounds,
-  sum: Bounds,
-  terms: [Weighted],
-  middle: Int,
-) {
-  require 0 <= middle <= terms.size <= Size.max_items()
-  require every x: Fraction {
-    if first.holds(x) { is_possible_weighted_total(x, terms[..middle]) }
-  }
-
-  require every y: Fraction {
-    if second.holds(y) { is_possible_weighted_total(y, terms[middle..]) }
-  }
-
-  require every z: Fraction {
-    if sum.holds(z) { bounds.is_possible_sum(z, first, second) }
-  }
-
-  claim every z: Fraction {
-    if sum.holds(z) { is_possible_weighted_total(z, terms) }
-  } by {
-    prove every x: Fraction {
-      every y: Fraction {
-        if first.holds(x) and second.holds(y) and x.plus(y).equals(z) {
-          is_possible_weighted_total(z, terms)
-        }
-      }
-    } by {
-      if first.holds(x) and second.holds(y) and x.plus(y).equals(z) {
-        weighted_totals_join(x, y, z, terms, middle)
-      }
-    }
-  }
-}
-
-proof fn weighted_totals_join(
-  x: Fraction,
-  y: Fraction,
-  z: Fraction,
-  terms: [Weighted],
-  middle: Int,
-) {
-  require 0 <= middle <= terms.size <= Size.max_items(), x.plus(y).equals(z)
-  require is_possible_weighted_total(x, terms[..middle]),
-    is_possible_weighted_total(y, terms[middle..])
-  claim is_possible_weighted_total(z, terms)
-
-  prove every xs: List<Fraction> {
-    every ys: List<Fraction> {
-      if are_possible(xs, amounts_of(terms[..middle]))
-          and weighted_sum_of(xs, terms[..middle]).equals(x)
-          and are_possible(ys, amounts_of(terms[middle..]))
-          and weighted_sum_of(ys, terms[middle..]).equals(y) {
-        is_possible_weighted_total(z, terms)
-      }
-    }
-  } by {
-    if are_possible(xs, amounts_of(terms[..middle]))
-        and weighted_sum_of(xs, terms[..middle]).equals(x)
-        and are_possible(ys, amounts_of(terms[middle..]))
-        and weighted_sum_of(ys, terms[middle..]).equals(y) {
-      both = xs + ys
-      prove both[..middle] == xs and both[middle..] == ys
-      weighted_sum_splits(both, terms, middle)
-      fraction.equal_sums(
-        z,
-        x,
-        y,
-        weighted_sum_of(xs, terms[..middle]),
-        weighted_sum_of(ys, terms[middle..]),
-      )
-      prove are_possible(both, amounts_of(terms)) and weighted_sum_of(both, terms).equals(z)
-    }
-  }
-}
-
-proof fn weighted_total_scales(
-  sum: Bounds,
-  scaled: Bounds,
-  terms: [Weighted],
-  factor: Fraction,
-  share: Fraction,
-) {
-  require factor.equals(share)
-  require every x: Fraction {
-    if sum.holds(x) { is_possible_weighted_total(x, terms) }
-  }
-
-  require every z: Fraction {
-    if scaled.holds(z) { bounds.is_possible_product(z, sum, factor) }
-  }
-
-  claim every z: Fraction {
-    if scaled.holds(z) {
-      any xs: List<Fraction> {
-        are_possible(xs, amounts_of(terms)) and weighted_sum_of(xs, terms).times(share).equals(z)
-      }
-    }
-  } by {
-    same_products(z, factor, share)
   }
 }
