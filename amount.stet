@@ -6,7 +6,7 @@ import ./bounds {
 }
 import ./fraction { Fraction, order, whole }
 import ./number { Number }
-import ./reading { Reading, ReadingError, Scale }
+import ./reading { Reading, ReadingError, Scale, could_be, goes_below_zero }
 import ./stand_in { Convention, Substitute }
 
 // A count has no limit, since it doubles each time that a calculation uses an amount twice.
@@ -72,33 +72,13 @@ pub fn Amount.of(reading: Reading, scale: Scale) -> Amount fails ReadingError {
     }
   }
 
-  if scale is :non_negative and goes_below_zero(reading) { fail :negative }
+  reading.check_scale(scale)
   match reading {
     :measured(value) => exactly(value, Counts(measured: 1))
     :less_than(limit) => too_low(Edge { at: limit, is_closed: false }, scale)
     :at_most(limit) => too_low(Edge { at: limit, is_closed: true }, scale)
     :more_than(limit) => too_high(Edge { at: limit, is_closed: false })
     :at_least(limit) => too_high(Edge { at: limit, is_closed: true })
-  }
-}
-
-fn goes_below_zero(reading: Reading) -> Bool {
-  claim result == match reading {
-    :measured(_) | :less_than(_) | :at_most(_) => every x: Fraction {
-      not could_be(reading, :non_negative, x)
-    }
-    :more_than(limit) | :at_least(limit) => order(limit.value(), whole(0)) < 0
-  } by {
-    match reading {
-      :measured(value) => prove could_be(reading, :non_negative, value.value()) == not result
-      :less_than(_) | :at_most(_) => prove could_be(reading, :non_negative, whole(0)) == not result
-      else => {}
-    }
-  }
-
-  match reading {
-    :less_than(limit) => limit.sign() <= 0
-    :measured(value) | :at_most(value) | :more_than(value) | :at_least(value) => value.sign() < 0
   }
 }
 
@@ -271,17 +251,6 @@ pub fn Amount.stand_in(self, convention: Convention) -> Substitute? {
 
 internal fn Amount.substituted(self, convention: Convention) -> Number? {
   if @stand_ins.is_empty() { @bounds.exact() } else { @stand_ins[Int(convention)] }
-}
-
-// Whether an instrument could give this reading when the true value is x.
-pub spec fn could_be(reading: Reading, scale: Scale, x: Fraction) -> Bool {
-  (scale is :signed or order(x, whole(0)) >= 0) and match reading {
-    :measured(value) => order(x, value.value()) == 0
-    :less_than(limit) => order(x, limit.value()) < 0
-    :at_most(limit) => order(x, limit.value()) <= 0
-    :more_than(limit) => order(x, limit.value()) > 0
-    :at_least(limit) => order(x, limit.value()) >= 0
-  }
 }
 
 pub spec fn Counts.are(self, measured: Int, too_low: Int, too_high: Int) -> Bool {

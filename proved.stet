@@ -6,12 +6,12 @@
 
 part proofs/proved
 
-import ./amount { Amount, could_be }
+import ./amount { Amount }
 import ./bounds { Bounds, Verdict }
 import ./fraction { Fraction, order, product_of, root_order, whole }
 import ./number { Number }
 import ./ranks { has_rank }
-import ./reading { Reading, Scale }
+import ./reading { Reading, Scale, could_be }
 import ./readings {
   PercentileMethod, Weighted, amounts_of, are_middle, are_possible, sum_of, weighted_sum_of,
 }
