@@ -7,7 +7,7 @@ import ./bounds {
 import ./fraction { Fraction, order, whole }
 import ./number { Number }
 import ./reading { Reading, ReadingError, Scale, could_be, goes_below_zero }
-import ./stand_in { Convention, Substitute }
+import ./stand_in { Convention, StandIns, Substitute }
 
 // A count has no limit, since it doubles each time that a calculation uses an amount twice.
 pub type Count = Nat
@@ -43,9 +43,9 @@ pub type Amount {
   pub readonly bounds: Bounds,    // every value that the amount could have
   pub readonly measured: Number,  // the portion that was actually measured
   pub readonly counts: Counts,
-  stand_ins: List<Number?>,  // one for each convention, or empty if the amount is exact
+  stand_ins: StandIns<Number>,
 }
-  claim @stand_ins.size == if @bounds.is_exact() { 0 } else { Convention.all.size }
+  claim @stand_ins.are_kept() == not @bounds.is_exact()
 
 pub Amount is Equal
 
@@ -83,7 +83,7 @@ pub fn Amount.of(reading: Reading, scale: Scale) -> Amount fails ReadingError {
 }
 
 fn exactly(value: Number, take counts: Counts) -> Amount {
-  Amount { bounds: Bounds.exactly(value), measured: value, counts, stand_ins: [] }
+  Amount { bounds: Bounds.exactly(value), measured: value, counts, stand_ins: StandIns.for_exact() }
 }
 
 fn too_low(limit: Edge, scale: Scale) -> Amount {
@@ -107,11 +107,7 @@ internal fn Amount.from_parts(
   take counts: Counts,
   substitute: fn(Convention) -> Number?,
 ) -> Amount {
-  var stand_ins = List<Number?>()
-  if bounds.exact() is none {
-    for convention in Convention.all { stand_ins.push(substitute(convention)) }
-  }
-
+  stand_ins = StandIns<Number>.new(bounds.exact() is not none, substitute)
   Amount { bounds, measured, counts, stand_ins }
 }
 
@@ -250,7 +246,7 @@ pub fn Amount.stand_in(self, convention: Convention) -> Substitute? {
 }
 
 internal fn Amount.substituted(self, convention: Convention) -> Number? {
-  if @stand_ins.is_empty() { @bounds.exact() } else { @stand_ins[Int(convention)] }
+  @stand_ins.get(convention, () => @bounds.exact())
 }
 
 pub spec fn Counts.are(self, measured: Int, too_low: Int, too_high: Int) -> Bool {

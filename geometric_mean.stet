@@ -10,9 +10,10 @@ pub type GeometricMean {
   low: RootEdge,
   high: RootEdge?,
   pub readonly counts: Counts,
-  stand_ins: List<Root?>,  // one for each convention
+  stand_ins: StandIns<Root>,
 }
   claim if @high is some(end) { end.at.degree == @low.at.degree }
+  claim @stand_ins.are_kept() == not are_one_value(before_root(@low), before_root(@high))
 
 data RootEdge { at: Root, is_closed: Bool }
 
@@ -47,14 +48,20 @@ pub fn geometric_mean(amounts: [Amount]) -> GeometricMean? fails GeometricMeanEr
   if amounts.is_empty() { return none }
   low = root_edge(amounts.map(each => each.bounds.low)) else panic("each amount has a low end")
   high = root_edge(amounts.map(each => each.bounds.high))
-  stand_ins = Convention.all.map(each => substituted_root(amounts, each))
+  stand_ins = StandIns<Root>.new(has_one_product(amounts), convention => {
+    Root.of_product(try substituted_each(amounts, convention))
+  })
+
+  proof product_ends_meet(amounts)
   found = GeometricMean { low, high, counts: total_counts(amounts), stand_ins }
   proof ends_span_products(found, amounts)
   found
 }
 
-fn substituted_root(amounts: [Amount], convention: Convention) -> Root? {
-  Root.of_product(try substituted_each(amounts, convention))
+// Asking the amounts is far quicker than comparing the products of their ends, which are huge.
+fn has_one_product(amounts: [Amount]) -> Bool {
+  amounts.all(each => each.bounds.exact() is not none)
+    or amounts.any(each => is_closed_at_zero(each.bounds.high))
 }
 
 // Takes the geometric mean of one side's ends.
@@ -137,7 +144,7 @@ pub fn GeometricMean.unknown(self, digits: Digits = number.default_digits) -> Bo
 // Returns the geometric mean of the entries' stand-ins, or none if one of them has none. An exact
 // mean is its own stand-in.
 pub fn GeometricMean.stand_in(self, convention: Convention) -> RootSubstitute? {
-  RootSubstitute { value: try (@exact() else @stand_ins[Int(convention)]), convention }
+  RootSubstitute { value: try @stand_ins.get(convention, () => @exact()), convention }
 }
 
 // Puts the bounds in words. If only one value is possible, it writes that.
@@ -184,4 +191,8 @@ spec fn product_reaches(side: bounds.Side, z: Fraction, amounts: [Amount]) -> Bo
 spec fn before_root(end: RootEdge?) -> FractionEnd? {
   edge = try end
   FractionEnd { at: edge.at.product(), is_closed: edge.is_closed }
+}
+
+spec fn are_one_value(low: FractionEnd?, high: FractionEnd?) -> Bool {
+  low is some(start) and high is some(end) and end.at.equals(start.at)
 }

@@ -31,7 +31,7 @@ import ./number { values_of, without_factor }
 import ./ranks { Ranks }
 import ./reading
 import ./root
-import ./stand_in
+import ./stand_in { StandIns }
 
 pub type Amount = amount.Amount
 pub type Counts = amount.Counts

@@ -12,6 +12,37 @@ pub table Convention  | share: Str   | words: Str {
   limit               | "1"          | "the limit"
 }
 
+// What a result comes to under each convention. An exact result is its own stand-in, so it keeps
+// none.
+internal type StandIns<Value: Owned> { values: List<Value?> }
+  claim @values.size == 0 or @values.size == Convention.all.size
+
+pub StandIns is Equal
+
+internal fn StandIns.for_exact() -> StandIns<Value> { StandIns { values: [] } }
+
+internal fn StandIns.new(is_exact: Bool, substitute: fn(Convention) -> Value?) -> StandIns<Value> {
+  claim result.are_kept() == not is_exact
+
+  var values = List<Value?>()
+  if not is_exact {
+    for convention in Convention.all { values.push(substitute(convention)) }
+  }
+
+  StandIns { values }
+}
+
+internal fn StandIns.are_kept(self) -> Bool { not @values.is_empty() }
+
+// `exact` gives the value of a result that keeps no stand-ins.
+internal fn StandIns.get<Value: Owned + Copy>(
+  self,
+  convention: Convention,
+  exact: fn() -> Value?,
+) -> Value? {
+  if @are_kept() { @values[Int(convention)] } else { exact() }
+}
+
 // What a result would be if a convention's numbers had been measured. It isn't an amount, so it has
 // no verdict and can't be mixed with readings.
 pub data Substitute { value: Number, convention: Convention }

@@ -334,3 +334,52 @@ internal proof fn verdict_never_hedges(found: GeometricMean, amounts: [Amount], 
   if is_within(:low, power, low) { prove product_reaches(:low, power, amounts) }
   if is_within(:high, power, high) { prove product_reaches(:high, power, amounts) }
 }
+
+spec fn has_zero_factor(amounts: [Amount]) -> Bool {
+  amounts.any(each => is_zero_end(fraction_end(each.bounds.high)))
+}
+
+proof fn two_products_meet(a: Fraction, b: Fraction, c: Fraction, d: Fraction) {
+  require a.top >= 0, c.top >= 0, b.top > 0, d.top > 0, order(a, b) <= 0, order(c, d) <= 0
+  claim order(a.times(c), b.times(d)) == min(order(a, b), order(c, d))
+
+  fraction.products_follow_sign(a, b, c)
+  fraction.products_follow_sign(c, d, b)
+  fraction.chain(a.times(c), b.times(c), b.times(d))
+}
+
+// A product has only one possible value just when every factor has, or one of them is exactly 0.
+proof fn product_ends_meet(amounts: [Amount]) {
+  spec low = end_of_product(ends_of(:low, amounts))
+  spec high = end_of_product(ends_of(:high, amounts))
+
+  require every each in amounts { not could_be_negative(each.bounds) }
+
+  claim is_zero_end(high) == has_zero_factor(amounts)
+  claim if is_zero_end(high) { is_zero_end(low) }
+  claim if low is some(start) and high is some(end) { order(start.at, end.at) <= 0 }
+  claim are_one_value(low, high)
+    == (amounts.all(each => each.bounds.is_exact()) or has_zero_factor(amounts))
+
+  decreases amounts.size
+
+  if amounts.size > 0 {
+    rest = amounts[..amounts.size - 1]
+    last = amounts[amounts.size - 1].bounds
+    product_ends_meet(rest)
+    product_end_is_unsigned(:low, rest)
+    product_end_is_unsigned(:high, rest)
+    own_end_is_unsigned(:low, last)
+    own_end_is_unsigned(:high, last)
+    last_end_splits(:low, amounts)
+    last_end_splits(:high, amounts)
+    if end_of_product(ends_of(:low, rest)) is some(a)
+        and end_of_product(ends_of(:high, rest)) is some(b)
+        and last.low is some(c)
+        and last.high is some(d)
+        and b.at.top > 0
+        and d.at.value().top > 0 {
+      two_products_meet(a.at, b.at, c.at.value(), d.at.value())
+    }
+  }
+}
