@@ -43,7 +43,7 @@ pub type Amount {
   pub readonly bounds: Bounds,    // every value that the amount could have
   pub readonly measured: Number,  // the portion that was actually measured
   pub readonly counts: Counts,
-  stand_ins: StandIns<Number>,
+  internal readonly stand_ins: StandIns<Number>,
 }
   claim @stand_ins.are_kept() == not @bounds.is_exact()
 

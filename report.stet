@@ -11,7 +11,7 @@ pub data ReportOptions {
 // Reports on an Amount or a GeometricMean. The verdict comes from the exact bounds, whatever the
 // digits and the stand-ins are.
 pub fn report(subject: any Reportable, options: ReportOptions = ReportOptions {}) -> Text {
-  found = subject.findings(options.digits)
+  found = subject.findings(options)
   var lines: List<Text> = [
     "Result:   {found.result}",
     "Measured: {found.measured}",
@@ -19,18 +19,8 @@ pub fn report(subject: any Reportable, options: ReportOptions = ReportOptions {}
     "Inputs:   {found.counts}",
   ]
 
-  if options.limit is some(limit) {
-    lines.push("Verdict:  {verdict_words(subject.verdict_against(limit), limit)}")
-  }
-
-  // An exact result has no unknown portion to stand in for.
-  if found.unknown.exact() is none {
-    for convention in options.stand_ins {
-      words = subject.stand_in_words(convention, options.digits)
-        else "no stand-in with too low as {convention.words}"
-      lines.push("Assumed:  {words}")
-    }
-  }
+  if found.verdict is some(words) { lines.push("Verdict:  {words}") }
+  for words in found.stand_ins { lines.push("Assumed:  {words}") }
 
   lines.join("\n")
 }
@@ -43,44 +33,40 @@ fn verdict_words(verdict: Verdict, limit: Number) -> Text {
   "{verdict} the limit of {limit}"
 }
 
-trait Reportable {
-  findings(self, digits: Digits) -> Findings
-  verdict_against(self, limit: Number) -> Verdict
-  stand_in_words(self, convention: Convention, digits: Digits) -> Text?
+trait Reportable { findings(self, options: ReportOptions) -> Findings }
+
+// It only has the verdict and the stand-ins that the options asked for.
+data Findings {
+  result: Text,
+  measured: Text,
+  unknown: Bounds,
+  counts: Counts,
+  verdict: Text?,
+  stand_ins: List<Text>,
 }
 
-data Findings { result: Text, measured: Text, unknown: Bounds, counts: Counts }
-
 pub amount.Amount is Reportable {
-  fn findings(self, digits: Digits) -> Findings {
+  fn findings(self, options: ReportOptions) -> Findings {
     Findings {
-      result: @bounds.describe(digits),
-      measured: @measured.describe(digits),
+      result: @bounds.describe(options.digits),
+      measured: @measured.describe(options.digits),
       unknown: @unknown(),
       counts: @counts,
+      verdict: options.limit.map(limit => verdict_words(@verdict(limit), limit)),
+      stand_ins: @stand_ins.describe(options.stand_ins, value => value.describe(options.digits)),
     }
-  }
-
-  fn verdict_against(self, limit: Number) -> Verdict { @verdict(limit) }
-
-  fn stand_in_words(self, convention: Convention, digits: Digits) -> Text? {
-    @stand_in(convention)?.describe(digits)
   }
 }
 
 pub GeometricMean is Reportable {
-  fn findings(self, digits: Digits) -> Findings {
+  fn findings(self, options: ReportOptions) -> Findings {
     Findings {
-      result: @describe(digits),
-      measured: @measured().describe(digits),
-      unknown: @unknown(digits),
+      result: @describe(options.digits),
+      measured: @measured().describe(options.digits),
+      unknown: @unknown(options.digits),
       counts: @counts,
+      verdict: options.limit.map(limit => verdict_words(@verdict(limit), limit)),
+      stand_ins: @stand_ins.describe(options.stand_ins, value => value.describe(options.digits)),
     }
-  }
-
-  fn verdict_against(self, limit: Number) -> Verdict { @verdict(limit) }
-
-  fn stand_in_words(self, convention: Convention, digits: Digits) -> Text? {
-    @stand_in(convention)?.describe(digits)
   }
 }

@@ -43,6 +43,20 @@ internal fn StandIns.get<Value: Owned + Copy>(
   if @are_kept() { @values[Int(convention)] } else { exact() }
 }
 
+// Puts each convention's stand-in in words, and marks it as one. An exact result gets no words,
+// since it has no unknown portion to stand in for.
+internal fn StandIns.describe(
+  self,
+  conventions: [Convention],
+  describe_value: fn(Value) -> Text,
+) -> List<Text> {
+  if not @are_kept() { return [] }
+  conventions.map(convention => {
+    value = @values[Int(convention)] else return "no stand-in with too low as {convention.words}"
+    convention.mark(describe_value(value))
+  })
+}
+
 // What a result would be if a convention's numbers had been measured. It isn't an amount, so it has
 // no verdict and can't be mixed with readings.
 pub data Substitute { value: Number, convention: Convention }

@@ -1,5 +1,5 @@
-import readings { Amount, Convention, Number, mean, median, parse, total }
-import ./helpers { amounts, number, signed }
+import readings { Amount, Convention, Number, ReportOptions, mean, median, parse, report, total }
+import ./helpers { amounts, number, report_line, signed }
 
 fn value(amount: Amount?, convention: Convention) -> Number? {
   (try (try amount).stand_in(convention)).value
@@ -40,4 +40,17 @@ test "a stand-in doesn't decide a verdict, even when every convention agrees" {
 test "a stand-in says what it is when it's printed" {
   substitute = parse("<0.5").stand_in(:half_limit) else panic("half of 0.5 is below it")
   expect "{substitute}" == "stand-in 0.25 (too low as half the limit, too high as the limit)"
+}
+
+test "a stand-in describes itself as a report does" {
+  options = ReportOptions { stand_ins: [each(Convention.all)], digits: each(1, 3, 6) }
+  (convention, digits) = (options.stand_ins[0], options.digits)
+  inputs = amounts("<1.2345 7")
+
+  sum = total(inputs)
+  expect sum.stand_in(convention)?.describe(digits) == report_line(report(sum, options), "Assumed:")
+
+  typical = readings.geometric_mean(inputs) else panic("there are inputs")
+  expect typical.stand_in(convention)?.describe(digits)
+    == report_line(report(typical, options), "Assumed:")
 }
