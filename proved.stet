@@ -1,8 +1,10 @@
-// The spec's rule on verdicts, from a calculation's inputs to what its user is told. None of its
-// claims mentions the result's bounds.
+// What a user relies on, from a calculation's inputs to what they're told. It has two parts.
 //
-// Each says that the verdict makes a statement, such as "over" or "at or under", exactly when that
-// statement is true whatever the inputs' true values are.
+// First comes the spec's rule on verdicts, for each calculation. Each of those claims says that the
+// verdict makes a statement, such as "over" or "at or under", exactly when that statement is true
+// whatever the inputs' true values are. None of them mentions the result's bounds.
+//
+// Then come the rules on removals: when a removal is exact, and what passing a minimum rules out.
 
 part proofs/proved
 
@@ -268,7 +270,7 @@ pub proof fn verdict_on_removal(
   }
 }
 
-// The rest aren't about that rule. They're what else a user relies on in a removal.
+// The rules on removals start here.
 
 pub proof fn one_possible_removal_is_measured(influent: Amount, effluent: Amount, only: Fraction) {
   require every x: Fraction {

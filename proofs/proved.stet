@@ -1,5 +1,5 @@
 // Why a statement is true throughout a result's bounds exactly when it's true of every possible
-// result.
+// result. The last few lemmas are the arithmetic behind the rules on removals.
 
 part of proved
 
