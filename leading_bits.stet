@@ -3,6 +3,20 @@
 
 part of number
 
+// These three only affect how long a comparison takes, and never its answer.
+
+// This is 77 digits, which tells nearly any two results apart, and it's only four machine words.
+const first_bits = 256
+
+// Each try has this many times the bits of the last, so all the earlier ones together cost less
+// than it does.
+const bits_growth = 4
+
+// A try takes up to four multiplications, where using all of the bits takes two, and it may settle
+// nothing. So it's only worth making if the numbers are this many times as long as the bits it
+// keeps.
+const least_length_ratio = 4
+
 // Returns none if the numbers are short, or so close that it's no slower to use all of their bits.
 fn compare_leading_bits(first: Number, second: Number) -> Int? {
   claim if result is some(comparison) { comparison == order(first.value(), second.value()) }
@@ -11,13 +25,13 @@ fn compare_leading_bits(first: Number, second: Number) -> Int? {
   if sign != second.sign() { return (sign - second.sign()).sign() }
 
   length = min(first.denominator.magnitude.bit_length(), second.denominator.magnitude.bit_length())
-  var bits = 256
-  while bits <= length / 4 {
+  var bits = first_bits
+  while bits <= length / least_length_ratio {
     a = first.leading(bits)
     b = second.leading(bits)
     if a.is_certainly_below(b) { return -sign }
     if b.is_certainly_below(a) { return sign }
-    bits *= 4
+    bits *= bits_growth
   }
 
   none

@@ -46,6 +46,22 @@ fn multiplied(factors: [Number]) -> (Integer, Integer) {
   (first.0.mul(second.0), first.1.mul(second.1))
 }
 
+// These four only affect how long Root.compare takes, and never its answer.
+
+// A limit seldom matches a result to more digits than a report shows.
+const first_digits = Int(default_digits)
+
+// Each try has this many times the digits of the last, so all the earlier ones together cost less
+// than it does.
+const digits_growth = 4
+
+// A decimal digit takes about 3.3 bits, and this rounds that up.
+const bits_per_digit = 4
+
+// A try takes several powers, where comparing with the number itself takes one for each of its two
+// terms. So it's only worth making if the number is this many times as long as those that it uses.
+const least_length_ratio = 8
+
 // Returns -1, 0 or 1, as the root is less than, equal to or greater than the number. It's exact,
 // however close they are.
 pub fn Root.compare(self, other: Number) -> Int {
@@ -53,18 +69,18 @@ pub fn Root.compare(self, other: Number) -> Int {
 
   if other.sign() < 0 { return 1 }
 
-  // A long number's power is huge, and the root's first digits usually settle it. Finding those
-  // takes several powers, so it's only tried while they and the root's own terms are far shorter.
+  // A long number's power is huge, and the root's first digits usually settle it.
   own_bits = bit_length_of(@top, @bottom) / @degree
   other_bits = bit_length_of(other.numerator, other.denominator)
-  var wanted = 6
-  while Digits.of(wanted) is some(digits) and 8 * (own_bits + 4 * wanted) < other_bits {
+  var wanted = first_digits
+  while Digits.of(wanted) is some(digits)
+      and least_length_ratio * (own_bits + bits_per_digit * wanted) < other_bits {
     (below, above) = @neighbors(digits)
     proof roots_follow_numbers(@product(), @degree, other.value(), below.value())
     proof roots_follow_numbers(@product(), @degree, above.value(), other.value())
     if other.compare(below) < 0 { return 1 }
     if other.compare(above) > 0 { return -1 }
-    wanted *= 4
+    wanted *= digits_growth
   }
 
   @compare_by_power(other)
