@@ -2,9 +2,7 @@
 // report prints, and that a long chain returns.
 
 import readings { Amount, Bounds, Convention, Edge, Number, ReportOptions, Weighted, report }
-import ./helpers { number, report_line, signed }
-
-type Kind = measured | less_than | at_most | more_than | at_least
+import ./helpers { Kind, number, report_line, signed }
 
 type Calculation =
   | total
@@ -33,9 +31,7 @@ type Steps = List<Step> where it.size <= 4
 fn Decimal.number(self) -> Number { number("{@units}e-{@places}") }
 
 fn Input.amount(self) -> Amount {
-  prefix = ["", "<", "<=", ">", ">="][Int(@kind)]
-  text = "{prefix}{@limit.number()}"
-  if @limit.units > 0 { readings.parse(text) } else { signed(text) }
+  @kind.amount(@limit.number(), if @limit.units > 0 { :non_negative } else { :signed })
 }
 
 fn Input.stand_in(self, convention: Convention) -> Number? {

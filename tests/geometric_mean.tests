@@ -1,7 +1,7 @@
 import readings {
   Counts, GeometricMean, Number, ReportOptions, geometric_mean, parse, report, total,
 }
-import ./helpers { amounts, interval, number, report_line, signed }
+import ./helpers { amounts, interval, more_than_ten, number, report_line, signed }
 
 fn mean_of(text: Str) -> GeometricMean {
   geometric_mean(amounts(text)) else panic("there are no inputs")
@@ -98,13 +98,12 @@ test "a report on an exact root has no stand-in, and its rounding leaves the ver
 }
 
 test "there's no stand-in if an entry has none, unless the mean is exact" {
-  more_than_ten = parse("5").divided_by(parse("<0.5")) else panic("the divisor isn't 0")
-  found = geometric_mean([more_than_ten, parse("5")]) else panic("there are inputs")
+  found = geometric_mean([more_than_ten(), parse("5")]) else panic("there are inputs")
   expect report_line(report(found, ReportOptions { stand_ins: [:zero] }), "Assumed:")
     == "no stand-in with too low as 0"
   expect found.stand_in(:half_limit).map(each => "{each}")
     == "stand-in 10 (too low as half the limit, too high as the limit)"
 
-  zero = geometric_mean([more_than_ten, parse("0")]) else panic("there are inputs")
+  zero = geometric_mean([more_than_ten(), parse("0")]) else panic("there are inputs")
   expect zero.stand_in(:zero)?.value.describe() == "0"
 }

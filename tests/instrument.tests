@@ -1,7 +1,7 @@
 // What an instrument's limits and scale do to the text that's read from it.
 
 import readings { Amount, Counts, Instrument, Number, Reading, Scale, parse }
-import ./helpers { number }
+import ./helpers { Small, number }
 
 fn ranged() -> Instrument {
   Instrument { detection_limit: number("0.5"), upper_limit: number("2,000") }
@@ -48,7 +48,6 @@ test "a reading that isn't signed starts at 0 in two steps" {
   expect "{found}" == "at least 0 and less than 5"
 }
 
-type Small = Int where -3 <= it <= 3
 data Drawn { scale: Scale, least: Small?, most: Small? }
 
 fn Drawn.instrument(self) -> Instrument {

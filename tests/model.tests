@@ -3,9 +3,8 @@
 // say the same of every input, and this would catch a slip in the definitions that they use.
 
 import readings { Amount, Counts, Instrument, Number, Verdict, Weighted }
+import ./helpers { Kind, Small }
 
-type Kind = measured | less_than | at_most | more_than | at_least
-type Small = Int where -3 <= it <= 3
 data Input { kind: Kind, limit: Small, is_signed: Bool, weight: Small }
 type Inputs = List<Input> where 1 <= it.size <= 4
 
@@ -20,16 +19,7 @@ fn Input.needs_sign(self) -> Bool {
 }
 
 fn Input.amount(self) -> Amount {
-  prefix = match @kind {
-    :measured => ""
-    :less_than => "<"
-    :at_most => "<="
-    :more_than => ">"
-    :at_least => ">="
-  }
-
-  scale: readings.Scale = if @needs_sign() { :signed } else { :non_negative }
-  readings.parse("{prefix}{@limit}", Instrument { scale })
+  @kind.amount(Number.of(@limit), if @needs_sign() { :signed } else { :non_negative })
 }
 
 fn Input.true_values(self) -> List<Int> {
@@ -102,7 +92,7 @@ fn counts(inputs: [Input]) -> Counts {
   )
 }
 
-fn amounts(inputs: [Input]) -> List<Amount> { inputs.map(input => input.amount()) }
+fn amounts_of(inputs: [Input]) -> List<Amount> { inputs.map(input => input.amount()) }
 
 fn terms(inputs: [Input]) -> List<Weighted> {
   inputs.map(input => Weighted { amount: input.amount(), weight: Number.of(input.weight) })
@@ -116,12 +106,12 @@ fn weighted_sum(world: [Int], inputs: [Input]) -> Int {
 
 test "totals" (inputs: Inputs) {
   answers = worlds(inputs).map(world => Quotient { top: world.sum(), bottom: unit })
-  check(readings.total(amounts(inputs)), inputs, answers)
+  check(readings.total(amounts_of(inputs)), inputs, answers)
 }
 
 test "means" (inputs: Inputs) {
   answers = worlds(inputs).map(world => Quotient { top: world.sum(), bottom: unit * world.size })
-  check(readings.mean(amounts(inputs)), inputs, answers)
+  check(readings.mean(amounts_of(inputs)), inputs, answers)
 }
 
 test "weighted totals" (inputs: Inputs) {
@@ -154,8 +144,8 @@ test "medians" (inputs: Inputs) {
     Quotient { top: sorted[(sorted.size - 1) / 2] + sorted[sorted.size / 2], bottom: 2 * unit }
   })
 
-  check(readings.median(amounts(inputs)), inputs, answers)
-  expect readings.median(amounts(inputs)) == readings.median(amounts(inputs.reversed()))
+  check(readings.median(amounts_of(inputs)), inputs, answers)
+  expect readings.median(amounts_of(inputs)) == readings.median(amounts_of(inputs.reversed()))
 }
 
 type Percent = Int where 0 <= it <= 100
@@ -164,7 +154,7 @@ test "percentiles by nearest rank" (inputs: Inputs, p: Percent) {
   position = max((inputs.size * p).ceil_div(100), 1)
   answers =
     worlds(inputs).map(world => Quotient { top: world.sorted()[position - 1], bottom: unit })
-  check(readings.percentile(amounts(inputs), Number.of(p), :nearest_rank), inputs, answers)
+  check(readings.percentile(amounts_of(inputs), Number.of(p), :nearest_rank), inputs, answers)
 }
 
 test "interpolated percentiles" (inputs: Inputs, p: Percent) {
@@ -176,7 +166,7 @@ test "interpolated percentiles" (inputs: Inputs, p: Percent) {
     Quotient { top: 100 * sorted[position - 1] + past * step, bottom: 100 * unit }
   })
 
-  check(readings.percentile(amounts(inputs), Number.of(p), :interpolated), inputs, answers)
+  check(readings.percentile(amounts_of(inputs), Number.of(p), :interpolated), inputs, answers)
 }
 
 test "percentages over a limit" (inputs: Inputs, limit: Small) {
@@ -184,7 +174,7 @@ test "percentages over a limit" (inputs: Inputs, limit: Small) {
     Quotient { top: 100 * world.count(value => value > limit * unit), bottom: world.size }
   })
 
-  found = readings.percentage_over(amounts(inputs), Number.of(limit))
+  found = readings.percentage_over(amounts_of(inputs), Number.of(limit))
 
   // In tens of percent, all of its values are among the limits that are tried.
   tens = answers.map(answer => Quotient { ..answer, bottom: answer.bottom * 10 })
@@ -194,12 +184,12 @@ test "percentages over a limit" (inputs: Inputs, limit: Small) {
 
 test "geometric means" (drawn: Inputs) {
   if drawn.find_where(input => input.true_values().any(value => value < 0)) is some(first) {
-    expect readings.geometric_mean(amounts(drawn)) fails :could_be_negative(index)
+    expect readings.geometric_mean(amounts_of(drawn)) fails :could_be_negative(index)
       and index == first
   }
 
   inputs = drawn.map(input => input.unsigned())
-  found = readings.geometric_mean(amounts(inputs)) else panic("there are inputs")
+  found = readings.geometric_mean(amounts_of(inputs)) else panic("there are inputs")
   expect found.counts == counts(inputs)
 
   products = worlds(inputs).map(world => product(world, unit))

@@ -1,5 +1,5 @@
 import readings { Amount, Counts, Number, parse, percentage_over, total }
-import ./helpers { amounts, interval, number, signed }
+import ./helpers { amounts, interval, more_than_ten, number, signed }
 
 const coliforms = "12 35 60 88 150 410 520 <10 <1,000 >410"
 
@@ -33,8 +33,7 @@ test "a stand-in that equals the limit isn't over it" {
 }
 
 test "only the entries that could go either way need a stand-in" {
-  more_than_ten = parse("5").divided_by(parse("<0.5")) else panic("the divisor isn't 0")
-  inputs = [more_than_ten, signed("<-20"), parse("<30")]
+  inputs = [more_than_ten(), signed("<-20"), parse("<30")]
   expect over(inputs, "10").stand_in(:zero)?.value == Number.fraction(100, 3)
   expect over(inputs, "11").stand_in(:zero) is none
   expect over(inputs, "11").stand_in(:half_limit)?.value == Number.fraction(200, 3)

@@ -1,16 +1,10 @@
 import readings { Amount, Counts, Number, PercentileMethod, maximum, minimum, percentile, total }
-import ./helpers { amounts, interval, number, signed }
+import ./helpers { amounts, interval, number, signed, summary }
 
 const lead = "<1 <1 <1 2 3 5 8 12 14 >50"
 
 fn percentile_of(text: Str, p: Str, method: PercentileMethod) -> Amount {
   percentile(amounts(text), number(p), method) else panic("there are no inputs")
-}
-
-// The bounds, and then the measured portion.
-fn summary(result: Amount?) -> Text {
-  found = result else panic("there are no inputs")
-  "{interval(found.bounds)} with {found.measured}"
 }
 
 test "the method decides whether the 90th percentile of lead is over its limit" {

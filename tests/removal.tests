@@ -2,7 +2,7 @@ import readings { Amount, Counts, Number, ReportOptions, mean, parse, percent_re
 import ./helpers { amounts, interval, number, report_line, signed }
 
 fn removal(influent: Amount, effluent: Amount) -> Amount {
-  percent_removal(influent, effluent) else panic("the influent is 0")
+  percent_removal(influent, effluent) else panic("the influent can't be above 0")
 }
 
 fn between(influent: Str, effluent: Str) -> Amount { removal(parse(influent), parse(effluent)) }
@@ -66,13 +66,10 @@ test "the influent and the effluent may be monthly means" {
   expect found.counts == Counts(measured: 5, too_low: 1)
 }
 
-test "an influent of exactly 0 gives nothing" {
-  expect percent_removal(parse(each("0", "≤0")), parse(each("0", "5", "<5"))) is none
-}
-
 fn less_blank(influent: Str) -> Amount { parse(influent).plus(signed("-3")) }
 
 test "an influent that can't be above 0 gives nothing" {
+  expect percent_removal(parse(each("0", "≤0")), parse(each("0", "5", "<5"))) is none
   expect percent_removal(less_blank(each("<2", "<3", "≤3")), parse("50")) is none
   expect percent_removal(signed(each("-10", "≤-10")), signed(each("5", "0", "-1"))) is none
 }

@@ -1,5 +1,5 @@
 import readings { ReportOptions, parse, report, total }
-import ./helpers { amounts, number, signed }
+import ./helpers { amounts, more_than_ten, number, signed }
 
 test "a report shows bounds, and no stand-in unless it's asked for" {
   expect report(total(amounts("1.2 <0.5 2"))) == """
@@ -11,13 +11,12 @@ test "a report shows bounds, and no stand-in unless it's asked for" {
 }
 
 test "stand-ins are marked, and leave the verdict alone" {
-  ratio = parse("5").divided_by(parse("<0.5")) else panic("the divisor isn't 0")
   options = ReportOptions {
     limit: number("15"),
     stand_ins: [:zero, :half_limit, :limit_over_root_two],
   }
 
-  expect report(ratio, options) == """
+  expect report(more_than_ten(), options) == """
     Result:   more than 10
     Measured: 0
     Unknown:  more than 10

@@ -6,7 +6,7 @@ import readings {
 }
 import ./helpers { number, sample }
 
-fn reading(index: Int) -> Amount {
+fn sample_or_non_detect(index: Int) -> Amount {
   if index % 5 == 0 { parse("<0.5") } else { sample(index) }
 }
 
@@ -23,7 +23,7 @@ fn running_averages(inputs: [Amount], keep: Number) -> List<Amount> {
 }
 
 fn hourly_year() -> List<Amount> {
-  running_averages(List.filled_by(8_760, index => reading(index)), keep: number("0.9"))
+  running_averages(List.filled_by(8_760, index => sample_or_non_detect(index)), keep: number("0.9"))
 }
 
 test "the maximum of a year of hourly running averages" {
@@ -50,7 +50,7 @@ fn expect_near(found: Amount?, expected: F64) {
 test "ranks and sums of running averages of any kind" {
   (keep, period) = each(((19, 20), 6_000), ((23, 24), 24), ((9, 10), 1))
   share = Number.fraction(keep.0, keep.1) else panic("it isn't over 0")
-  inputs = List.filled_by(6_000, index => reading(index % period))
+  inputs = List.filled_by(6_000, index => sample_or_non_detect(index % period))
   averages = running_averages(inputs, share).reversed()
   ends = averages.map(average => high_end(average))
 

@@ -7,7 +7,7 @@ import readings {
 import ./helpers { number, sample }
 
 // One reading in five is a non-detect, so that a sum's ends have different denominators.
-fn reading(index: Int) -> Amount {
+fn one_or_non_detect(index: Int) -> Amount {
   parse(if index % 5 == 0 { "<0.5" } else { "1" })
 }
 
@@ -18,7 +18,8 @@ fn share(index: Int) -> Number {
 
 fn ratios(count: Size) -> List<Amount> {
   List.filled_by(count, index => {
-    reading(index).divided_by(parse("{1_000_000 + index}")) else panic("the divisor isn't 0")
+    one_or_non_detect(index).divided_by(parse("{1_000_000 + index}"))
+      else panic("the divisor isn't 0")
   })
 }
 
@@ -31,7 +32,11 @@ test "a mean of 50,000 ratios" {
 }
 
 test "a weighted total with 50,000 different fractions for weights" {
-  terms = List.filled_by(50_000, index => Weighted { amount: reading(index), weight: share(index) })
+  terms = List.filled_by(50_000, index => Weighted {
+    amount: one_or_non_detect(index),
+    weight: share(index),
+  })
+
   expect weighted_total(terms).bounds.describe(3) == "more than 0.039 and less than 0.044"
 }
 

@@ -1,7 +1,7 @@
 import readings {
   Amount, Counts, Number, Weighted, mean, parse, total, weighted_mean, weighted_total,
 }
-import ./helpers { amounts, interval, number }
+import ./helpers { amounts, interval, more_than_ten, number }
 
 fn weighted(reading: Str, weight: Str) -> Weighted {
   Weighted { amount: parse(reading), weight: number(weight) }
@@ -82,8 +82,7 @@ test "the last of thousands of weights decides whether their total has a bound" 
 }
 
 test "the last of thousands of amounts decides whether their total has a stand-in" {
-  more_than_ten = parse("5").divided_by(parse("<0.5")) else panic("the divisor isn't 0")
-  sum = total(List.filled(2_500, parse("1")) + [more_than_ten])
+  sum = total(List.filled(2_500, parse("1")) + [more_than_ten()])
   expect "{sum}" == "more than 2,510" and sum.measured == number("2,500")
   expect sum.stand_in(:zero) is none and sum.stand_in(:half_limit)?.value == number("2,520")
 }
