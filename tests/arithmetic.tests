@@ -1,4 +1,5 @@
-import readings { Counts, parse }
+import readings { Counts, Number, parse }
+import ./chains { Inputs, Steps, run }
 import ./helpers { interval, number, signed }
 
 test "a dilution scales the limit, and keeps its meaning" {
@@ -33,3 +34,10 @@ test "a sum keeps what was measured apart from what's unknown" {
 }
 
 expect parse("0.1").plus(parse("0.2")).verdict(number("0.3")) == :at
+
+test "all of an exact result was measured" (inputs: Inputs, steps: Steps) {
+  for result in run(inputs, steps, :zero) {
+    value = result.amount.bounds.exact() else continue
+    expect result.amount.measured == value and result.amount.unknown().exact() == Number.of(0)
+  }
+}

@@ -1,6 +1,7 @@
 import readings {
-  Counts, GeometricMean, Number, ReportOptions, geometric_mean, parse, report, total,
+  Convention, Counts, GeometricMean, Number, ReportOptions, geometric_mean, parse, report, total,
 }
+import ./chains { Arity, FewDigits, Inputs, Steps, run, telling_limits }
 import ./helpers { amounts, interval, more_than_ten, number, report_line, signed }
 
 fn mean_of(text: Str) -> GeometricMean {
@@ -106,4 +107,33 @@ test "there's no stand-in if an entry has none, unless the mean is exact" {
 
   zero = geometric_mean([more_than_ten(), parse("0")]) else panic("there are inputs")
   expect zero.stand_in(:zero)?.value.describe() == "0"
+}
+
+test "a geometric mean of copies of a result is reported as that result is" (
+  inputs: Inputs,
+  steps: Steps,
+  copies: Arity,
+  digits: FewDigits,
+) {
+  for result in run(inputs, steps, :zero) {
+    if result.amount.verdict(Number.of(0)).may_be_under {
+      expect readings.geometric_mean([result.amount]) fails :could_be_negative(0)
+      continue
+    }
+
+    found =
+      readings.geometric_mean(List.filled(copies, result.amount)) else panic("there are inputs")
+    expect found.bounds(digits) == result.amount.bounds.rounded(digits)
+    for limit in telling_limits(result.amount) {
+      options = ReportOptions { limit, digits, stand_ins: copy Convention.all }
+      expect shared_lines(report(found, options)) == shared_lines(report(result.amount, options))
+    }
+  }
+}
+
+// A geometric mean has its own rule for the measured portion, and counts each copy.
+fn shared_lines(text: Str) -> Text {
+  text.lines()
+    .filter(line => ["Result:", "Verdict:", "Assumed:"].any(label => line.starts_with(label)))
+    .join("\n")
 }

@@ -2,7 +2,7 @@
 // each reading, does the plain calculation on them, and sees whether the answers agree. The proofs
 // say the same of every input, and this would catch a slip in the definitions that they use.
 
-import readings { Amount, Counts, Instrument, Number, Verdict, Weighted }
+import readings { Amount, Counts, Number, Verdict, Weighted }
 import ./helpers { Kind, Small }
 
 data Input { kind: Kind, limit: Small, is_signed: Bool, weight: Small }

@@ -1,5 +1,6 @@
 import readings { Amount, Counts, Number, PercentileMethod, maximum, minimum, percentile, total }
-import ./helpers { amounts, interval, number, signed, summary }
+import ./chains { Inputs, Steps, run }
+import ./helpers { amounts, number, signed, summary }
 
 const lead = "<1 <1 <1 2 3 5 8 12 14 >50"
 
@@ -68,4 +69,16 @@ expect "{readings.PercentileError.out_of_range}" == "a percentile has to be from
 test "an empty list has no percentile" {
   expect percentile([], number(each("0", "90", "100")), each(PercentileMethod.all)) is none
   expect minimum([]) is none and maximum([]) is none
+}
+
+test "the median, the minimum and the maximum are percentiles in every respect" (
+  inputs: Inputs,
+  steps: Steps,
+) {
+  all = run(inputs, steps, :zero).map(each => each.amount)
+  expect readings.median(all) == readings.percentile(all, Number.of(50), :interpolated)
+  for method in readings.PercentileMethod.all {
+    expect readings.minimum(all) == readings.percentile(all, Number.of(0), method)
+    expect readings.maximum(all) == readings.percentile(all, Number.of(100), method)
+  }
 }

@@ -1,5 +1,6 @@
-import readings { ReportOptions, parse, report, total }
-import ./helpers { amounts, more_than_ten, number, signed }
+import readings { Amount, Bounds, Convention, Edge, Number, ReportOptions, parse, report, total }
+import ./chains { FewDigits, Inputs, Steps, run, telling_limits }
+import ./helpers { amounts, more_than_ten, number, report_line, signed }
 
 test "a report shows bounds, and no stand-in unless it's asked for" {
   expect report(total(amounts("1.2 <0.5 2"))) == """
@@ -76,4 +77,67 @@ test "an amount prints as its bounds" {
   expect "{parse(">2000")}; {parse("2.50")}; {signed("≤-20")}"
     == "more than 2,000; 2.5; at most -20"
   expect "{signed("<1").plus(parse(">1"))}" == "any value"
+}
+
+test "a report is true of the amount, at any number of digits" (
+  inputs: Inputs,
+  steps: Steps,
+  digits: FewDigits,
+) {
+  subject = (run(inputs, steps, :zero).last() else panic("there's an input")).amount
+  plain = report(subject, ReportOptions { digits })
+  check_words(report_line(plain, "Result:"), subject.bounds)
+  check_words(report_line(plain, "Unknown:"), subject.unknown())
+
+  for limit in telling_limits(subject) {
+    with_verdict = "{plain}\nVerdict:  {expected_verdict(subject, limit)} the limit of {limit}"
+    full = report(subject, ReportOptions { limit, digits, stand_ins: copy Convention.all })
+
+    // Stand-ins change no other line, and each is marked.
+    added = full.strip_prefix(with_verdict) else panic("{full}\ndoesn't begin with\n{with_verdict}")
+    lines = added.lines().filter(line => not line.is_empty())
+    expect lines.size == if subject.bounds.exact() is none { Convention.all.size } else { 0 }
+    expect lines.all(line => {
+      line.starts_with("Assumed:  stand-in ") or line.starts_with("Assumed:  no stand-in ")
+    })
+  }
+}
+
+fn expected_verdict(subject: Amount, limit: Number) -> Str {
+  match subject.verdict(limit) {
+    :under => "under"
+    :at_or_under => "at or under"
+    :at => "at"
+    :at_or_over => "at or over"
+    :over => "over"
+    :undecided => "undecided, as it could be under or over"
+  }
+}
+
+// Reads the words as a person would, and checks that they leave out no possible value.
+fn check_words(line: Text?, actual: Bounds) {
+  words = line else panic("the line is missing")
+  if actual.exact() is some(value) {
+    expect (number(words.trim_prefix("about ")) == value) != words.starts_with("about ")
+    return
+  }
+
+  check_end(read_end(words, "at least ", "more than "), actual.low, -1)
+  check_end(read_end(words, "at most ", "less than "), actual.high, 1)
+}
+
+fn read_end(words: Str, closed: Str, open: Str) -> Edge? {
+  for phrase in words.split_text(" and ") {
+    if phrase.strip_prefix(closed) is some(at) { return Edge { at: number(at), is_closed: true } }
+    if phrase.strip_prefix(open) is some(at) { return Edge { at: number(at), is_closed: false } }
+  }
+
+  none
+}
+
+fn check_end(printed: Edge?, actual: Edge?, outward: Int) {
+  expect (printed is none) == (actual is none)
+  if printed is some(shown) and actual is some(end) {
+    expect shown == end or (shown.at.compare(end.at) == outward and not shown.is_closed)
+  }
 }

@@ -1,4 +1,5 @@
 import readings { Amount, Convention, Number, ReportOptions, mean, median, parse, report, total }
+import ./chains { Inputs, Steps, run }
 import ./helpers { amounts, number, report_line, signed }
 
 fn value(amount: Amount?, convention: Convention) -> Number? {
@@ -53,4 +54,14 @@ test "a stand-in describes itself as a report does" {
   typical = readings.geometric_mean(inputs) else panic("there are inputs")
   expect typical.stand_in(convention)?.describe(digits)
     == report_line(report(typical, options), "Assumed:")
+}
+
+test "a stand-in is the same calculation on plain numbers" (
+  inputs: Inputs,
+  steps: Steps,
+  convention: Convention,
+) {
+  for result in run(inputs, steps, convention) {
+    expect result.amount.stand_in(convention)?.value == result.plain
+  }
 }
