@@ -231,3 +231,15 @@ Where those proofs stop:
 - That all of an exact result counts as measured, except for a removal, where that's proved.
 - Speed, on some long lists and chains of calculations. Others can take minutes, such as the mean of
   100,000 removals whose influents have 16 digits.
+
+## Working on the package
+`stet prove` proves the claims, and `stet test --scripts` runs all of the tests. NOTES.md has the rules
+that must always hold.
+
+| Where | What's there |
+|-|-|
+| The .stet files at the top | The code, with its claims. readings.stet is what users import. |
+| proofs/ | The lemmas that those claims need |
+| The .tests files at the top | Tests of one module each, which can see its private names |
+| tests/ | Tests that see only what a user does, with a file for each subject. They share helpers.tests and chains.tests. |
+| test/ | Scripts, for what needs a built program or the compiler. They're apart from tests/ because `stet test --scripts` only looks for them in a folder with this name. |

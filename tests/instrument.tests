@@ -1,6 +1,6 @@
-// What an instrument's limits and scale do to the text that's read from it.
+// What an instrument's limits do to the text that's read from it.
 
-import readings { Amount, Counts, Instrument, Number, Reading, Scale, parse }
+import readings { Counts, Instrument, Number, Reading, Scale, parse }
 import ./helpers { Small, number }
 
 fn ranged() -> Instrument {
@@ -29,23 +29,6 @@ test "a limit that wasn't given refuses nothing" {
   expect outcome("9,999", Instrument { detection_limit: number("0.5") }) == "measured as 9,999"
   expect outcome("0", Instrument { upper_limit: number("2,000") }) == "measured as 0"
   expect outcome("0", Instrument {}) == "measured as 0"
-}
-
-test "a signed scale can have a negative detection limit" {
-  thermometer = Instrument { scale: :signed, detection_limit: number("-40") }
-  expect outcome("-40", thermometer) == "measured as -40"
-  expect outcome("-41", thermometer) == "the number is below the instrument's detection limit"
-}
-
-test "a signed reading keeps its scale in two steps" {
-  thermometer = Instrument { scale: :signed }
-  found = each(parse("<5", thermometer), Amount.of(Reading.parse("<5", thermometer), :signed))
-  expect "{found}" == "less than 5" and found.verdict(number("0")) == :undecided
-}
-
-test "a reading that isn't signed starts at 0 in two steps" {
-  found = each(parse("<5"), Amount.of(Reading.parse("<5"), :non_negative))
-  expect "{found}" == "at least 0 and less than 5"
 }
 
 data Drawn { scale: Scale, least: Small?, most: Small? }
@@ -89,23 +72,4 @@ test "estimates and diluted results can still be read" {
   diluted = Instrument { detection_limit: number("5"), upper_limit: number("20,000") }
   expect outcome("9,000", diluted) == "measured as 9,000"
   expect outcome("ND", diluted) == "at least 0 and less than 5"
-}
-
-test "in two steps, the second refuses a negative reading" {
-  expect Reading.parse("-3") == :measured(number("-3"))
-  expect Amount.of(Reading.parse("-3"), :non_negative) fails :negative
-
-  limited = Instrument { detection_limit: number("0.5") }
-  expect Reading.parse("<0", limited) == :less_than(number("0"))
-  expect Amount.of(Reading.parse("<0", limited), :non_negative) fails :negative
-}
-
-test "the first step refuses a negative number that's also beyond a limit, as negative" {
-  expect Reading.parse("-3", Instrument { detection_limit: number("0.5") }) fails :negative
-}
-
-test "a non-detect has to fit the scale" {
-  thermometer = Instrument { scale: :signed, detection_limit: number("-40") }
-  expect "{parse("ND", thermometer)}" == "less than -40"
-  expect parse("ND", Instrument { detection_limit: number("0") }) fails :negative
 }

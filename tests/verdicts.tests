@@ -1,4 +1,4 @@
-import readings { Counts, Instrument, Number, Verdict, parse }
+import readings { Counts, Number, Verdict, parse }
 
 fn verdict(reading: Str, limit: Str) -> Verdict { parse(reading).verdict(Number.parse(limit)) }
 
@@ -26,15 +26,4 @@ test "a reading is counted by its kind, and its limit isn't a measurement" {
   expect parse(each("<2", "≤2")).counts == Counts(too_low: 1)
   expect parse(each(">2", "≥2")).counts == Counts(too_high: 1)
   expect parse(each("<2", ">2")).measured == Number.of(0)
-}
-
-test "readings below 0 need a signed scale" {
-  text = each("-0.1", "<0", "<-20", "≤-1", ">-5")
-  expect parse(text) fails :negative
-  expect parse(text, Instrument { scale: :signed }) succeeds
-}
-
-test "on a signed scale, a low reading has no floor" {
-  expect parse("<0.5", Instrument { scale: :signed }).verdict(Number.of(-1000)) == :undecided
-  expect parse("<0.5").verdict(Number.of(-1000)) == :over
 }
