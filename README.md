@@ -1,10 +1,19 @@
 # readings
 
-A Stet package for results such as "<0.5" and ">2,000", which an instrument gives when a value is
-beyond what it can detect or measure. It computes with them as open or closed bounds, in exact
-arithmetic, and calls a result over or under a limit only if every value it could have agrees.
+An instrument gives a result such as "<0.5" or ">2,000" when a value is beyond what it can detect or
+measure. This Stet package lets your program read such results alongside ordinary ones, combine them,
+and judge the answer against a limit. It keeps track of every value that the answer could have, in
+exact arithmetic, and only calls it over or under the limit if all of those values agree.
 
-Add it to your project with `stet add PATH/TO/THIS/FOLDER lab/readings`, and then:
+## Read, combine and judge
+Make a project and add the package to it:
+```sh
+stet new wells tool empty
+cd wells
+stet add PATH/TO/THIS/FOLDER lab/readings
+```
+Put this program in src/main.stet. It reads three results, one of them from a sample that was diluted
+1 in 10, adds them up, and judges their total against limits of 10 and 8.
 
 ```stet
 import lab/readings { Number, ReportOptions }
@@ -19,7 +28,8 @@ fn main() {
   Console.print(readings.report(sum, options))
 }
 ```
-```
+Then `stet run` prints this:
+```text
 Certainly under 10.
 Result:   at least 4.7 and less than 9.7
 Measured: 4.7
@@ -28,7 +38,36 @@ Inputs:   2 measured, 1 too low, 0 too high
 Verdict:  undecided, as it could be under or over the limit of 8
 Assumed:  stand-in 7.2 (too low as half the limit, too high as the limit)
 ```
-demo/main.stet is a longer example, which `stet build demo/main.stet -o tmp/demo` builds.
+The diluted sample could hold anything from 0 up to 5, so the total is certainly under 10, but it could
+be on either side of 8. The last line gives a *stand-in*, which is what the total would be if a
+conventional number were put in place of "<0.5". A stand-in never decides a verdict.
+
+**Not being `:over` doesn't mean passing,** since a verdict can be `:undecided`. To check that a limit
+isn't exceeded, write `not sum.verdict(limit).may_be_over`.
+
+demo/main.stet is a longer example, which `stet run demo/main.stet` runs from this folder.
+
+## What you can rely on
+These things are proved for every calculation, starting from the numbers that were read:
+- The true result is always within the result's bounds.
+- A verdict says "over" or "under" only if that's true whatever the inputs' true values are. A divisor
+  or an influent is taken not to be 0.
+- Every input is counted once, as measured, too low or too high.
+
+Which number a text stands for, everything that's printed, the values of stand-ins and the speed are
+only tested. [What's proved](#whats-proved) and [What's only tested](#whats-only-tested) have the full
+lists, and say where the proofs stop.
+
+## Four things to watch for
+- **"1,250" is read as thousands,** even from a laboratory that means 1.25. If yours writes decimal
+  commas, change them to points first.
+- **A printed result isn't a saved one,** and reading it back can change a verdict. A removal that prints
+  as "less than 70" could be negative, but that text is read as starting at 0. So store the original
+  readings, and work the result out again.
+- **A percentile's `p` runs to 100,** so a spreadsheet's 0.9 has to be written as 90. If you pass 0.9,
+  you get the 0.9th percentile and no error.
+- **Making a very long running average slows down as it goes,** since its exact value gains a digit or
+  so at each step. The first 10,000 steps take under a second, but 100,000 take about a minute.
 
 ## Readings
 `parse(text, instrument)` returns an `Amount`, or fails with a `ReadingError`. If you already have
@@ -96,9 +135,6 @@ In a loop they get wider with every step, so write a running average as
 | `a.stand_in(convention)` | The result with low readings replaced by `:zero`, `:half_limit`, `:limit_over_root_two` or `:limit`, and high ones by their limit |
 | `report(a, options)` | All of that as text, to six significant `digits` by default. Bounds are rounded outward. |
 
-**Not being `:over` doesn't mean passing.** To check that a limit isn't exceeded, write
-`not a.verdict(limit).may_be_over`.
-
 ## Geometric means
 `geometric_mean(amounts)` gives the nth root of the product, or none for an empty list. It fails with
 `:could_be_negative(index)` at the first entry that could be below 0.
@@ -107,10 +143,21 @@ In a loop they get wider with every step, so write a running average as
 readings are. That reading could be 0, and then so could the mean. A stand-in doesn't change that.
 
 ```stet
-samples = ["<10", "100", "1,000"].map(text => readings.parse(text))
-if readings.geometric_mean(samples) is some(mean) {
-  Console.print(readings.report(mean, ReportOptions { limit: Number.of(126) }))
+import lab/readings { Number, ReportOptions }
+
+fn main() {
+  samples = ["<10", "100", "1,000"].map(text => readings.parse(text))
+  if readings.geometric_mean(samples) is some(mean) {
+    Console.print(readings.report(mean, ReportOptions { limit: Number.of(126) }))
+  }
 }
+```
+```text
+Result:   at least 0 and less than 100
+Measured: 0
+Unknown:  at least 0 and less than 100
+Inputs:   2 measured, 1 too low, 0 too high
+Verdict:  under the limit of 126
 ```
 
 A root is seldom a fraction, so the result is a `GeometricMean`, which can't be used in further
@@ -135,14 +182,18 @@ monthly mean.
 passing, since it could be `:undecided`. Asking for `:over` would fail a removal of exactly 85.
 
 ```stet
-influent = readings.parse("200")
-effluent = readings.parse("<2")
-if readings.percent_removal(influent, effluent) is some(removal)
-    and not removal.verdict(Number.of(85)).may_be_under {
-  Console.print("Certainly at least 85%: it's {removal}.")
+import lab/readings { Number }
+
+fn main() {
+  influent = readings.parse("200")
+  effluent = readings.parse("<2")
+  if readings.percent_removal(influent, effluent) is some(removal)
+      and not removal.verdict(Number.of(85)).may_be_under {
+    Console.print("Certainly at least 85%: it's {removal}.")
+  }
 }
 ```
-```
+```text
 Certainly at least 85%: it's more than 99 and at most 100.
 ```
 
@@ -159,9 +210,9 @@ percentile, and 1 GB to hold. Totals of many ratios are slower, since their exac
 with six-digit divisors, 100,000 take three seconds and a million take a minute. `total` is much
 faster on those than `plus` in a loop.
 
-A running average gains a digit or so at each step. The maximum, median or mean of a year of hourly
-ones (8,760) takes about half a second, and twice as many take four times as long. Adding them with
-`plus` in a loop takes 40 seconds, and so does their geometric mean.
+The maximum, median or mean of a year of hourly running averages (8,760) takes about half a second, and
+twice as many take four times as long. Adding them with `plus` in a loop takes 40 seconds, and so does
+their geometric mean.
 
 A report on the geometric mean of 10,000 readings takes under a second, with every stand-in, and one
 on a million takes 40. The time grows with the digits too: on 10,000 readings, a report to 1,000
@@ -219,18 +270,20 @@ Where those proofs stop:
   checked on every call, and a wrong one would panic.
 
 ## What's only tested
-- Reading text, for limits and factors as well as readings, against examples and a grammar.
-- That a program which doesn't tell `Amount.of` the scale is refused by the compiler.
-- All that's printed, in a report or elsewhere: the numbers, the words for bounds and verdicts, "about",
-  how close the rounding is, and how stand-ins are marked.
-- The values of stand-ins, against the same calculations on plain numbers.
-- A median's or a percentile's measured portion.
-- That the interpolated 50th percentile is the median in every respect.
-- A geometric mean's `exact()`, `measured()` and `unknown()`, and that its bounds are rounded no
-  further than the digits need.
-- That all of an exact result counts as measured, except for a removal, where that's proved.
-- Speed, on some long lists and chains of calculations. Others can take minutes, such as the mean of
-  100,000 removals whose influents have 16 digits.
+- The reading of text, for limits and factors as well as readings, is tested against examples and a
+  grammar.
+- A script checks that the compiler refuses a program which doesn't tell `Amount.of` the scale.
+- All that's printed, in a report or elsewhere, is only tested. That covers the numbers, the words for
+  bounds and verdicts, "about", how close the rounding is, and how stand-ins are marked.
+- The values of stand-ins are tested against the same calculations on plain numbers.
+- A median's or a percentile's measured portion is only tested, and so is the rule that the interpolated
+  50th percentile is the median in every respect.
+- A geometric mean's `exact()`, `measured()` and `unknown()` are only tested, and so is the rule that its
+  bounds are rounded no further than the digits need.
+- It's only tested that all of an exact result counts as measured, except for a removal, where that's
+  proved.
+- Speed is tested on some long lists and chains of calculations. Others can take minutes, such as the
+  mean of 100,000 removals whose influents have 16 digits.
 
 ## Working on the package
 `stet prove` proves the claims, and `stet test --scripts` runs all of the tests. NOTES.md has the rules
