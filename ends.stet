@@ -15,9 +15,7 @@ fn gather(ends: [Edge?]) -> GatheredEnds? {
 
   var numbers = List<Number>(), are_closed = true
   for index, end in ends {
-    invariant ends[..index].all(each => each is not none)
     invariant values_of(numbers) == end_values(ends[..index])
-    invariant are_closed == ends[..index].all(each => each is some(edge) and edge.is_closed)
 
     edge = try end
     numbers.push(edge.at)

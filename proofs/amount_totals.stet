@@ -177,8 +177,8 @@ proof fn term_totals_add<T: Term>(
         and is_total(first, front)
         and come_to(terms[middle..], back)
         and is_total(second, back) {
+      // The summands of the two halves are together those of the whole.
       both = front + back
-      prove both[..middle] == front and both[middle..] == back
       totals_add(first, second, sum, both, middle)
       prove come_to(terms, both) and is_total(sum, both)
     }

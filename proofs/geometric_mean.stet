@@ -343,9 +343,9 @@ proof fn two_products_meet(a: Fraction, b: Fraction, c: Fraction, d: Fraction) {
   require a.top >= 0, c.top >= 0, b.top > 0, d.top > 0, order(a, b) <= 0, order(c, d) <= 0
   claim order(a.times(c), b.times(d)) == min(order(a, b), order(c, d))
 
+  // Change one factor, and then the other.
   fraction.products_follow_sign(a, b, c)
   fraction.products_follow_sign(c, d, b)
-  fraction.chain(a.times(c), b.times(c), b.times(d))
 }
 
 // A product has only one possible value just when every factor has, or one of them is exactly 0.

@@ -78,11 +78,7 @@ proof fn weighted_sum_is_held(xs: [Fraction], within: Bounds, scaled: [Amount], 
   claim within.holds(weighted_sum_of(xs, terms))
 
   ys = range_list(0, terms.size).map(i => xs[i].times(terms[i].weight.value()))
-  prove are_possible(ys, scaled) by {
-    prove every i in 0..terms.size { scaled[i].bounds.holds(ys[i]) } by {
-      prove is_scaled(scaled[i], terms[i])
-    }
-  }
+  prove are_possible(ys, scaled)
 
   products_add(ys, xs, terms)
   bounds.holds_equals(within, sum_of(ys), weighted_sum_of(xs, terms))
@@ -99,8 +95,6 @@ proof fn weighted_sum_is_reached(z: Fraction, scaled: [Amount], terms: [Weighted
       xs = range_list(0, terms.size).map(i => unscaled(ys[i], terms[i]))
       prove every i in 0..terms.size {
         bounds.is_possible_product(ys[i], terms[i].amount.bounds, terms[i].weight.value())
-      } by {
-        prove is_scaled(scaled[i], terms[i])
       }
 
       products_add(ys, xs, terms)
@@ -140,8 +134,6 @@ proof fn scaled_total_is_weighted(found: Amount, scaled: [Amount], terms: [Weigh
 
   prove every i in 0..terms.size {
     measured_portions(scaled)[i].equals(portions[i].times(terms[i].weight.value()))
-  } by {
-    prove is_scaled(scaled[i], terms[i])
   }
 
   scaled_counts_add(found.counts, scaled, terms)
